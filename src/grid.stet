@@ -1,0 +1,35 @@
+// The squares that the wood is divided into. Each is 20 meters across.
+
+pub const columns = 26
+pub const rows = 16
+
+pub type Column = Int where 0 <= it < columns
+pub type Row = Int where 0 <= it < rows
+
+// (0, 0) is the north-west corner.
+pub data Square { x: Column, y: Row }
+
+// Returns none outside the wood.
+pub fn Square.at(x: Int, y: Int) -> Square? { Square { x: try Column.of(x), y: try Row.of(y) } }
+
+pub fn Square.distance_squared(self, other: Square) -> Int {
+  (@x - other.x) * (@x - other.x) + (@y - other.y) * (@y - other.y)
+}
+
+pub fn Square.is_within(self, reach: u8, other: Square) -> Bool {
+  @distance_squared(other) <= Int(reach) * Int(reach)
+}
+
+pub fn all_squares() -> List<Square> {
+  var squares = List<Square>()
+  for y in 0..rows {
+    for x in 0..columns { squares.push(Square { x, y }) }
+  }
+
+  squares
+}
+
+expect Square.at(25, 15) == Square { x: 25, y: 15 }
+expect Square.at(26, 0) is none and Square.at(0, -1) is none
+expect Square { x: 0, y: 0 }.is_within(5, Square { x: 3, y: 4 })
+expect not Square { x: 0, y: 0 }.is_within(5, Square { x: 4, y: 4 })
