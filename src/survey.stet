@@ -1,0 +1,148 @@
+// The walks, and the records that they produce. A survey keeps to itself who really sang.
+import random { Rng }
+import ./birds { Song }
+import ./grid { Square }
+import ./scenery { Scenery }
+import ./season { Morning, Time }
+import ./wood { Wood }
+
+pub const step_minutes = 1
+pub const stop_minutes = 10
+
+// These distances are in squares.
+pub const earshot = 7
+const close_range = 4
+
+pub table Heading | dx: Int | dy: Int {
+  north           | 0       | -1
+  east            | 1       | 0
+  south           | 0       | 1
+  west            | -1      | 0
+}
+
+// All that the learner knows about a song.
+pub data Record { time: Time, heard_from: Square, plotted: Square }
+
+pub data Stop { time: Time, place: Square }
+
+// `songs[i]` is the truth behind `records[i]`.
+pub type Survey {
+  wood: Wood,
+  rng: Rng,
+  songs: List<Song>,
+  pub readonly records: List<Record>,
+  pub readonly stops: List<Stop>,
+  pub readonly now: Time,
+  pub readonly walker: Square,
+}
+  claim @songs.size == @records.size
+  claim every record in @records { is_before(record.time, @now) }
+  // One bird never sings from two places on the same turn.
+  claim every i in 0..@records.size {
+    every j in 0..@records.size {
+      if i != j and @records[i].time == @records[j].time { @songs[i].bird != @songs[j].bird }
+    }
+  }
+  // A migrant is recorded only on the morning of its visit.
+  claim every i in 0..@records.size {
+    birds.can_be_sung(@songs[i], @wood.birds, @records[i].time.morning)
+  }
+  // A song is plotted no more than 45 meters from where it was sung.
+  claim every i in 0..@records.size { is_near(@records[i].plotted, @songs[i].perch) }
+
+spec fn is_before(a: Time, b: Time) -> Bool {
+  a.morning < b.morning or (a.morning == b.morning and a.minute < b.minute)
+}
+
+spec fn is_near(a: Square, b: Square) -> Bool {
+  (a.x - b.x) * (a.x - b.x) + (a.y - b.y) * (a.y - b.y) <= 5
+}
+
+pub fn Survey.new(seed: u32) -> Survey {
+  var rng = random.new(seed)
+  invented = Wood.invent(edit rng)
+  Survey.of_wood(invented, rng)
+}
+
+pub fn Survey.of_wood(take place: Wood, take rng: Rng) -> Survey {
+  now = Time { morning: 1, minute: 0 }
+  Survey { wood: place, rng, songs: [], records: [], stops: [], now, walker: gate(1) }
+}
+
+pub fn Survey.scenery(self) -> read Scenery { @wood.scenery }
+
+// The morning's work is over once there's no time for another stop.
+pub fn Survey.has_time(self) -> Bool { @now.minute + stop_minutes <= season.morning_minutes }
+
+pub fn Survey.is_last_morning(self) -> Bool { @now.morning == season.mornings }
+
+// A step out of the wood isn't taken, and costs no time.
+pub fn Survey.step(edit self, heading: Heading) {
+  require @has_time()
+
+  @walker = Square.at(@walker.x + heading.dx, @walker.y + heading.dy) else return
+  @now.minute += step_minutes
+}
+
+// Takes one turn, and plots each song that's within earshot.
+pub fn Survey.listen(edit self) {
+  require @has_time()
+
+  sung = birds.chorus(@wood.birds, @now.morning, edit @rng)
+  spec first = @records.size
+  for at, song in sung {
+    invariant @songs.size == @records.size and first <= @records.size
+    invariant @songs[..first] == old @songs and @records[..first] == old @records
+    invariant every i in first..@records.size {
+      @records[i].time == @now
+        and sung[..at].has(@songs[i])
+        and is_near(@records[i].plotted, @songs[i].perch)
+    }
+
+    invariant every i in first..@records.size {
+      every j in first..i { @songs[i].bird != @songs[j].bird }
+    }
+
+    if not song.perch.is_within(earshot, @walker) { continue }
+    plotted = estimate(song.perch, @walker, @records, edit @rng)
+    @records.push(Record { time: @now, heard_from: @walker, plotted })
+    @songs.push(song)
+  }
+
+  @stops.push(Stop { time: @now, place: @walker })
+  @now.minute += stop_minutes
+}
+
+pub fn Survey.next_morning(edit self) {
+  require not @is_last_morning()
+
+  @now = Time { morning: @now.morning + 1, minute: 0 }
+  @walker = gate(@now.morning)
+}
+
+// Returns the positions in `records` of the songs that were heard on one turn.
+pub fn heard_at(records: [Record], time: Time) -> List<Size> {
+  var found = List<Size>()
+  for index, record in records {
+    if record.time == time { found.push(index) }
+  }
+
+  found
+}
+
+// Surveyors start from alternate ends, so that the same part isn't always left till last.
+fn gate(morning: Morning) -> Square {
+  Square { x: if morning % 2 == 1 { 0 } else { grid.columns - 1 }, y: grid.rows / 2 }
+}
+
+// Guesses where a song came from, and guesses worse from far away. It prefers a square that has the
+// fewest records, so that one hides another only when there's no room left.
+fn estimate(perch: Square, listener: Square, records: [Record], edit rng: Rng) -> Square {
+  claim is_near(result, perch)
+
+  error_squared = if perch.is_within(close_range, listener) { 2 } else { 5 }
+  var guesses = grid.all_squares().filter(square => square.distance_squared(perch) <= error_squared)
+  rng.shuffle(edit guesses)
+  emptiest = guesses.min_by(guess => records.count(record => record.plotted == guess))
+  emptiest else panic("the perch itself is always a guess")
+}

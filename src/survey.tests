@@ -1,0 +1,55 @@
+import ./birds { Bird }
+
+// Starts a survey of birds that each have one perch, in the same row as the west gate.
+fn survey_of_row(perch_columns: [grid.Column]) -> Survey {
+  var rng = random.new(1)
+  flock = perch_columns.map(x => Bird { habit: :settled, perches: [Square { x, y: 8 }] })
+  Survey.of_wood(Wood { scenery: Scenery.invent(edit rng), birds: flock }, rng)
+}
+
+fn Survey.listen_all_morning(edit self) {
+  while @has_time() { @listen() }
+}
+
+test "a step takes a minute, a stop takes ten, and the edge of the wood takes none" {
+  var survey = Survey.new(1)
+  survey.step(:west)
+  expect survey.now.minute == 0 and survey.walker == Square { x: 0, y: 8 }
+  survey.step(:east)
+  survey.step(:north)
+  survey.listen()
+  expect survey.now.minute == 12 and survey.walker == Square { x: 1, y: 7 }
+  expect survey.stops == [Stop { time: Time { morning: 1, minute: 2 }, place: survey.walker }]
+}
+
+test "a morning has room for twelve stops, and the next starts from the other gate" {
+  var survey = Survey.new(1)
+  survey.listen_all_morning()
+  expect survey.stops.size == 12
+  survey.next_morning()
+  expect survey.now == Time { morning: 2, minute: 0 } and survey.walker == Square { x: 25, y: 8 }
+}
+
+test "a bird is heard from seven squares away, and not from eight" {
+  var survey = survey_of_row([7, 8])
+  survey.listen_all_morning()
+  expect Set.of(survey.songs.map(song => song.bird)) == Set.of([Size(0)])
+}
+
+test "neighbors are sometimes heard at once" {
+  var survey = survey_of_row([2, 6])
+  survey.listen_all_morning()
+  expect survey.stops.any(stop => heard_at(survey.records, stop.time).size == 2)
+}
+
+test "a nearby song is plotted within a square, and hides another only when those are full" {
+  var survey = survey_of_row([3])
+  for _ in 1..season.mornings {
+    survey.listen_all_morning()
+    survey.next_morning()
+  }
+
+  plots = survey.records.map(record => record.plotted)
+  expect plots.size > 9 and Set.of(plots[..9]).size == 9
+  expect plots.all(plot => 2 <= plot.x <= 4 and 7 <= plot.y <= 9)
+}
