@@ -1,16 +1,24 @@
-// The state of the program. This module knows nothing about the screen.
-import random
-import ./scenery { Scenery }
+// The state of the program, and how it moves on. This module knows nothing about the screen.
+import ./survey { Heading, Survey }
 
 // The same number always gives the same wood.
 pub type WoodNumber = u32
 
-pub data App { number: WoodNumber, scenery: Scenery }
+pub data App { number: WoodNumber, survey: Survey }
 
-pub fn App.new(number: WoodNumber) -> App {
-  var rng = random.new(number)
-  App { number, scenery: Scenery.invent(edit rng) }
-}
+pub fn App.new(number: WoodNumber) -> App { App { number, survey: Survey.new(number) } }
 
 // Any number will do for a wood, but a short one is easier to pass on to a friend.
 pub fn random_wood_number() -> WoodNumber { u32(1 + Random.below(9999)) }
+
+pub fn App.step(edit self, heading: Heading) {
+  if @survey.has_time() { @survey.step(heading) }
+}
+
+pub fn App.listen(edit self) {
+  if @survey.has_time() { @survey.listen() }
+}
+
+pub fn App.end_morning(edit self) {
+  if not @survey.is_last_morning() { @survey.next_morning() }
+}

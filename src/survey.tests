@@ -1,11 +1,4 @@
-import ./birds { Bird }
-
-// Starts a survey of birds that each have one perch, in the same row as the west gate.
-fn survey_of_row(perch_columns: [grid.Column]) -> Survey {
-  var rng = random.new(1)
-  flock = perch_columns.map(x => Bird { habit: :settled, perches: [Square { x, y: 8 }] })
-  Survey.of_wood(Wood { scenery: Scenery.invent(edit rng), birds: flock }, rng)
-}
+import ./fixtures { survey_of_row }
 
 fn Survey.listen_all_morning(edit self) {
   while @has_time() { @listen() }

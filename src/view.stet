@@ -1,16 +1,12 @@
-// What the screen shows, and what each key does.
+// Chooses the screen, and handles the keys that work on all of them.
 import extra/term_ui as ui
 import ./app { App }
-import ./chart { Chart }
+import ./walk_view
+import ./layout
 
 // This runs again after every key, so the state only changes inside a handler.
-pub fn show(edit app: App) {
-  ui.panel("Wood {app.number}", width: :fixed(chart.width + 2), () => {
-    ui.canvas(height: :fixed(chart.height), (edit frame) => {
-      frame.put_frame(0, 0, Chart.new(app.scenery).frame)
-    })
-  })
-
-  if ui.is_pressed(:char('q'), help: "quit") { ui.quit() }
-  ui.key_help()
+pub fn show(edit state: App) {
+  ui.label(" How Many Wrens · wood {state.number}", style: layout.bold)
+  walk_view.show(edit state)
+  if ui.is_pressed(:char('q')) { ui.quit() }
 }

@@ -1,0 +1,115 @@
+// The screen for a morning's walk.
+import extra/term_ui as ui
+import extra/tui { Color, Key, Style }
+import ./app { App }
+import ./chart { Chart }
+import ./grid
+import ./layout { bold, muted }
+import ./season
+import ./survey { Heading, Stop, Survey, heard_at }
+
+const covered_tint = Color.numbered(236)
+const earshot_color = Color.numbered(241)
+const walker_style = Style { color: :numbered(51), bold: true }
+const old_record_style = Style { color: :numbered(246) }
+const new_record_style = Style { color: :numbered(231), bold: true }
+
+table arrow(heading: Heading) -> Key {
+  :north => :up
+  :east  => :right
+  :south => :down
+  :west  => :left
+}
+
+pub fn show(edit state: App) {
+  draw(state.survey)
+  for heading in Heading.all {
+    if ui.is_pressed(arrow(heading)) { state.step(heading) }
+  }
+
+  if ui.is_pressed(:char(' ')) { state.listen() }
+  if ui.is_pressed(:enter) { state.end_morning() }
+}
+
+fn draw(walks: Survey) {
+  morning = walks.now.morning
+  today = walks.stops.filter(stop => stop.time.morning == morning)
+  title = "Morning {morning} of {season.mornings}, {season.date(morning)}"
+  layout.map_and_panel(title, map(walks, today), "Notebook", () => notebook(walks, today))
+  layout.notes(() => {
+    ui.text(latest_news(walks, today), style: bold)
+    if not walks.has_time() {
+      ui.text("There's no time for another stop. Press Enter to go on.")
+    }
+
+    ui.spacer()
+    ui.label(
+      "@ you, in a ring of earshot   ♪{morning} a song on morning {morning}   ⠤⠤ heard at once",
+      style: muted,
+    )
+  })
+
+  layout.keys([("←↑↓→", "walk"), ("Space", "listen"), ("Enter", "end the morning"), ("q", "quit")])
+}
+
+// The ground that has been within earshot of a stop today is lighter than the rest.
+fn map(walks: Survey, today: [Stop]) -> Chart {
+  var drawing = Chart.new(square => {
+    is_covered = today.any(stop => stop.place.is_within(survey.earshot, square))
+    if is_covered { covered_tint } else { chart.paper }
+  })
+
+  for square in grid.all_squares() { drawing.ground(square, walks.scenery().at(square)) }
+  drawing.circle(walks.walker, F64(survey.earshot) + 0.3, earshot_color)
+
+  if today.last() is some(stop) {
+    plots = heard_at(walks.records, stop.time).map(index => walks.records[index].plotted)
+    for index, plot in plots {
+      for other in plots[..index] { drawing.line(plot, other, layout.link_color) }
+    }
+  }
+
+  for record in walks.records {
+    style = if record.time == today.last()?.time {
+      Style { color: layout.link_color, bold: true }
+    } else if record.time.morning == walks.now.morning {
+      new_record_style
+    } else {
+      old_record_style
+    }
+
+    drawing.mark(record.plotted, "♪{record.time.morning}", style)
+  }
+
+  drawing.mark(walks.walker, "@", walker_style)
+  drawing
+}
+
+fn notebook(walks: Survey, today: [Stop]) {
+  minutes_left = season.morning_minutes - walks.now.minute
+  ui.label("{walks.now.clock()}, {minutes_left} minutes left", style: bold)
+  ui.progress_bar(walks.now.minute, season.morning_minutes)
+  ui.separator()
+  for stop in today {
+    heard = heard_at(walks.records, stop.time)
+    songs = if heard.is_empty() { "silence" } else { "♪".repeat(heard.size) }
+    ui.label("{stop.time.clock()}  {songs}")
+  }
+
+  ui.spacer()
+  ui.label("{walks.records.size.with_noun("record", "records")} so far", style: muted)
+}
+
+fn latest_news(walks: Survey, today: [Stop]) -> Text {
+  stop = today.last()
+    else return "It's first light. A step takes {survey.step_minutes} minute, and a stop to listen "
+      + "takes {survey.stop_minutes}."
+
+  news = match heard_at(walks.records, stop.time).size {
+    0 => "nothing sang within earshot."
+    1 => "one wren sang. Is it a new bird, or one that has moved?"
+    count => "{count} wrens sang at once, so those are {count} different birds."
+  }
+
+  "At {stop.time.clock()}, {news}"
+}
