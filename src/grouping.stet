@@ -1,0 +1,128 @@
+// How the learner has sorted her records into territories.
+import ./season { Time }
+
+// A territory is known by a letter, from A to P. That's more than a wood ever has birds.
+pub const letter_count = 16
+pub type Letter = Int where 0 <= it < letter_count
+
+pub type Placement = unplaced | aside | territory(Letter)
+
+// Record i was heard at `times[i]`, and has the one placement `placements[i]`.
+pub type Grouping { pub readonly times: List<Time>, pub readonly placements: List<Placement> }
+  claim @placements.size == @times.size
+  claim keeps_rivals_apart(@times, @placements)
+
+// Records that were heard at once are never in one territory.
+pub spec fn keeps_rivals_apart(times: [Time], placements: [Placement]) -> Bool {
+  times.size == placements.size and every i in 0..times.size {
+    every j in 0..times.size {
+      if i != j and times[i] == times[j] and placements[i] is :territory(_) {
+        placements[i] != placements[j]
+      }
+    }
+  }
+}
+
+// A move was refused because it would put `record` in the same territory as `rival`.
+pub data HeardAtOnce { record: Size, rival: Size }
+
+pub fn Grouping.new(take times: List<Time>) -> Grouping {
+  claim result.times == times
+  claim every placement in result.placements { placement is :unplaced }
+
+  Grouping { placements: List.filled(times.size, Placement.unplaced), times }
+}
+
+pub fn Grouping.place(edit self, record: Size, target: Placement) {
+  require record < @placements.size
+
+  claim @times == old @times
+  claim fails
+    == (target is :territory(_) and any other in 0..@times.size {
+      other != record and @times[other] == @times[record] and (old @placements)[other] == target
+    })
+
+  claim if fails { @placements == old @placements }
+  claim if succeeds {
+    every i in 0..@placements.size {
+      @placements[i] == if i == record { target } else { (old @placements)[i] }
+    }
+  }
+
+  if @rival(record, target) is some(rival) { fail HeardAtOnce { record, rival } }
+  @placements[record] = target
+}
+
+// Moves all of a territory's records, or none of them if any is refused.
+pub fn Grouping.move_territory(edit self, letter: Letter, target: Placement) {
+  claim @times == old @times
+  claim fails
+    == (target is :territory(other) and other != letter and any i in 0..@times.size {
+      (old @placements)[i] == :territory(letter)
+        and any j in 0..@times.size { @times[j] == @times[i] and (old @placements)[j] == target }
+    })
+
+  claim if fails { @placements == old @placements }
+  claim if succeeds {
+    every i in 0..@placements.size {
+      was = (old @placements)[i]
+      @placements[i] == if was == :territory(letter) { target } else { was }
+    }
+  }
+
+  for record, placement in @placements {
+    if placement == :territory(letter) and @rival(record, target) is some(rival) {
+      fail HeardAtOnce { record, rival }
+    }
+  }
+
+  @placements = @placements.map(was => if was == :territory(letter) { target } else { was })
+}
+
+// Returns a record in the target territory that was heard at the same time as this one.
+pub fn Grouping.rival(self, record: Size, target: Placement) -> Size? {
+  require record < @placements.size
+
+  if target is not :territory(_) { return none }
+  for other, time in @times {
+    if other != record and time == @times[record] and @placements[other] == target { return other }
+  }
+
+  none
+}
+
+pub fn Grouping.records_in(self, placement: Placement) -> List<Size> {
+  var records = List<Size>()
+  for record, each in @placements {
+    if each == placement { records.push(record) }
+  }
+
+  records
+}
+
+// Returns the letters that are in use, in order.
+pub fn Grouping.letters(self) -> List<Letter> {
+  var letters = List<Letter>()
+  for letter in 0..letter_count {
+    if @placements.has(:territory(letter)) { letters.push(letter) }
+  }
+
+  letters
+}
+
+// A map that has been handed in.
+pub type Answer { pub readonly grouping: Grouping }
+  // Each record is in a territory, or was set aside.
+  claim every placement in @grouping.placements { placement is :aside | :territory(_) }
+
+pub fn Grouping.hand_in(self) -> Answer? {
+  claim (result is none) == @placements.has(:unplaced)
+  claim if result is some(answer) { answer.grouping == self }
+
+  if @placements.has(:unplaced) { none } else { Answer { grouping: self } }
+}
+
+pub fn letter_name(letter: Letter) -> Char { Char(u8(letter) + 'A') }
+
+// Either case will do.
+pub fn letter_named(name: Char) -> Letter? { Letter.of(Int(name.lower_ascii()) - Int('a')) }
