@@ -1,0 +1,73 @@
+import ./season { Time }
+
+const a = Placement.territory(0)
+const b = Placement.territory(1)
+
+fn record_at(minute: season.Minute, x: grid.Column, y: grid.Row) -> Record {
+  Record {
+    time: Time { morning: 1, minute },
+    heard_from: Square { x: 0, y: 0 },
+    plotted: Square { x, y },
+  }
+}
+
+// Records 0 and 1 were heard at once, and record 3 is on the same square as record 0.
+fn four_records() -> Desk {
+  Desk.new([record_at(0, 1, 1), record_at(0, 9, 1), record_at(10, 7, 6), record_at(20, 1, 1)])
+}
+
+test "an arrow selects the record that's most nearly ahead, if there is one" {
+  var desk = four_records()
+  desk.select_toward(:west)
+  expect desk.selected == 0
+  desk.select_toward(:east)
+  expect desk.selected == 1
+  desk.select_toward(:south)
+  expect desk.selected == 2
+}
+
+test "going in order wraps around" {
+  var desk = four_records()
+  desk.select_in_order(-1)
+  expect desk.selected == 3
+  desk.select_in_order(1)
+  expect desk.selected == 0
+}
+
+test "placing a record moves on to the nearest unplaced one, and undoing comes back" {
+  var desk = four_records()
+  desk.place(a)
+  expect desk.selected == 3
+  desk.place(:aside)
+  expect desk.selected == 2
+  desk.undo()
+  expect desk.selected == 3 and desk.grouping.placements == [a, :unplaced, :unplaced, :unplaced]
+}
+
+test "a refused move says why, and leaves nothing to undo" {
+  var desk = four_records()
+  for _ in 0..4 { desk.place(a) }
+  expect desk.refusal == HeardAtOnce { record: 1, rival: 0 } and desk.selected == 1
+  desk.undo()
+  expect desk.refusal is none and desk.grouping.records_in(a) == [0, 3]
+}
+
+test "a whole territory moves in one step, and comes back in one" {
+  var desk = four_records()
+  for target in [a, a, b, b] { desk.place(target) }
+  desk.toggle_moving_territory()
+  desk.place(:aside)
+  expect desk.grouping.placements == [a, :aside, :aside, a] and not desk.is_moving_territory
+  desk.undo()
+  expect desk.grouping.placements == [a, b, b, a]
+}
+
+test "a desk with no records ignores every move" {
+  var desk = Desk.new([])
+  desk.select_toward(:east)
+  desk.select_in_order(1)
+  desk.toggle_moving_territory()
+  desk.place(a)
+  desk.undo()
+  expect desk.selected is none and desk.grouping.hand_in() is not none
+}
