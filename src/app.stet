@@ -1,10 +1,18 @@
 // The state of the program, and how it moves on. This module knows nothing about the screen.
+import ./desk { Desk }
 import ./survey { Heading, Survey }
 
 // The same number always gives the same wood.
 pub type WoodNumber = u32
 
-pub data App { number: WoodNumber, survey: Survey }
+pub type Phase = walking | sorting(Desk)
+
+pub data App {
+  number: WoodNumber,
+  survey: Survey,
+  phase: Phase = :walking,
+  shows_all_links: Bool = false,
+}
 
 pub fn App.new(number: WoodNumber) -> App { App { number, survey: Survey.new(number) } }
 
@@ -20,5 +28,9 @@ pub fn App.listen(edit self) {
 }
 
 pub fn App.end_morning(edit self) {
-  if not @survey.is_last_morning() { @survey.next_morning() }
+  if @survey.is_last_morning() {
+    @phase = :sorting(Desk.new(@survey.records))
+  } else {
+    @survey.next_morning()
+  }
 }

@@ -12,6 +12,7 @@ pub const height = grid.rows
 pub const paper = Color.numbered(233)
 
 const dots_per_square = 4.0
+const ring_corners = 48
 const blank_braille = 0x2800
 
 // A cell's dots, by row and then by column.
@@ -55,13 +56,19 @@ pub fn Chart.line(edit self, from: Square, to: Square, color: Color) {
   @stroke(center(from), center(to), color)
 }
 
-// The radius is in squares.
-pub fn Chart.circle(edit self, around: Square, radius: F64, color: Color) {
-  @polygon(points_around(around, radius, 48), color)
-}
+// Draws a rounded loop that passes `margin` squares outside the middles of these squares.
+pub fn Chart.ring(edit self, squares: [Square], margin: F64, color: Color) {
+  require not squares.is_empty()
 
-fn Chart.polygon(edit self, corners: [Point], color: Color) {
-  for index, corner in corners { @stroke(corner, corners[(index + 1) % corners.size], color) }
+  corners = List.filled_by(ring_corners, index => {
+    angle = tau * F64(index) / F64(ring_corners)
+    (dx, dy) = (angle.cos(), angle.sin())
+    outermost = squares.max_by(square => F64(square.x) * dx + F64(square.y) * dy)
+    (x, y) = center(outermost else panic("there's a square"))
+    (x + margin * dots_per_square * dx, y + margin * dots_per_square * dy)
+  })
+
+  for index, corner in corners { @stroke(corner, corners[(index + 1) % ring_corners], color) }
 }
 
 fn Chart.stroke(edit self, from: Point, to: Point, color: Color) {
@@ -91,15 +98,6 @@ fn center(square: Square) -> Point {
   ((F64(square.x) + 0.5) * dots_per_square, (F64(square.y) + 0.5) * dots_per_square)
 }
 
-fn points_around(square: Square, radius: F64, count: Size) -> List<Point> {
-  (x, y) = center(square)
-  reach = radius * dots_per_square
-  List.filled_by(count, index => {
-    angle = tau * F64(index) / F64(count)
-    (x + reach * angle.cos(), y + reach * angle.sin())
-  })
-}
-
 fn whole(dots: F64) -> Int { dots.floor().to_int() else panic("a point is near the map") }
 
 test "a line runs from the middle of one square to the middle of another" {
@@ -108,8 +106,8 @@ test "a line runs from the middle of one square to the middle of another" {
   expect chart.frame.text().lines()[0].trim_end() == " ⠤⠤⠤⠤⠄"
 }
 
-test "a circle is cut off at the edge of the wood" (around: Square) {
+test "a ring is cut off at the edge of the wood" (around: Square) {
   var chart = Chart.new(_ => paper)
-  chart.circle(around, 7.5, :white)
+  chart.ring([around], 7.5, :white)
   expect not chart.frame.text().is_blank()
 }

@@ -123,6 +123,3 @@ pub fn Grouping.hand_in(self) -> Answer? {
 }
 
 pub fn letter_name(letter: Letter) -> Char { Char(u8(letter) + 'A') }
-
-// Either case will do.
-pub fn letter_named(name: Char) -> Letter? { Letter.of(Int(name.lower_ascii()) - Int('a')) }

@@ -1,13 +1,29 @@
 // What the screens have in common: a map, a panel beside it, some notes below, and a row of keys.
 import extra/term_ui as ui
-import extra/tui { Color, Run, Style }
+import extra/tui { Color, Key, Run, Style }
 import ./chart { Chart }
+import ./grid
+import ./grouping { Letter, Placement, letter_name }
+import ./scenery { Scenery }
+import ./survey { Heading, Record }
 
 pub const bold = Style { bold: true }
 pub const muted = Style { dim: true }
+pub const warning = Style { color: :red, bold: true }
 
 // This is the color of the lines between songs that were heard at once.
 pub const link_color = Color.numbered(220)
+
+const letter_colors: [u8; grouping.letter_count] = [
+  210, 117, 156, 177, 215, 86, 218, 105, 187, 39, 203, 77, 201, 152, 173, 141,
+]
+
+pub table arrow(heading: Heading) -> Key {
+  :north => :up
+  :east  => :right
+  :south => :down
+  :west  => :left
+}
 
 pub fn map_and_panel(title: Str, map: Chart, panel_title: Str, children: fn()) {
   ui.row(height: :fixed(chart.height + 2), () => {
@@ -38,3 +54,32 @@ pub fn keys(pairs: [(Str, Str)]) {
 pub fn record_name(index: Size) -> Text { "#{index + 1}" }
 
 pub fn record_names(indexes: [Size]) -> Text { indexes.map(index => record_name(index)).join(" ") }
+
+pub fn describe(index: Size, record: Record) -> Text {
+  time = "morning {record.time.morning} at {record.time.clock()}"
+  "Record {record_name(index)}, {time}, about {record.heard_from.meters_to(record.plotted)} m away"
+}
+
+pub fn letter_color(letter: Letter) -> Color { :numbered(letter_colors[letter]) }
+
+pub fn letter_badge(letter: Letter) -> Style {
+  Style { color: chart.paper, background: letter_color(letter), bold: true }
+}
+
+// A record is drawn as where she put it, and then the morning that she heard it.
+pub fn draw_record(edit map: Chart, record: Record, placement: Placement, style: Style) {
+  (sign, color) = match placement {
+    :unplaced => ('♪', Color.numbered(231))
+    :aside => ('x', Color.numbered(244))
+    :territory(letter) => (letter_name(letter), letter_color(letter))
+  }
+
+  map.mark(record.plotted, "{sign}{record.time.morning}", Style { ..style, color })
+}
+
+// A map that's full of records keeps only the stream, as a landmark.
+pub fn draw_stream(edit map: Chart, land: Scenery) {
+  for square in grid.all_squares() {
+    if land.at(square) is :stream { map.ground(square, :stream) }
+  }
+}

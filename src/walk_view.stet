@@ -1,6 +1,6 @@
 // The screen for a morning's walk.
 import extra/term_ui as ui
-import extra/tui { Color, Key, Style }
+import extra/tui { Color, Style }
 import ./app { App }
 import ./chart { Chart }
 import ./grid
@@ -14,17 +14,10 @@ const walker_style = Style { color: :numbered(51), bold: true }
 const old_record_style = Style { color: :numbered(246) }
 const new_record_style = Style { color: :numbered(231), bold: true }
 
-table arrow(heading: Heading) -> Key {
-  :north => :up
-  :east  => :right
-  :south => :down
-  :west  => :left
-}
-
 pub fn show(edit state: App) {
   draw(state.survey)
   for heading in Heading.all {
-    if ui.is_pressed(arrow(heading)) { state.step(heading) }
+    if ui.is_pressed(layout.arrow(heading)) { state.step(heading) }
   }
 
   if ui.is_pressed(:char(' ')) { state.listen() }
@@ -60,7 +53,7 @@ fn map(walks: Survey, today: [Stop]) -> Chart {
   })
 
   for square in grid.all_squares() { drawing.ground(square, walks.scenery().at(square)) }
-  drawing.circle(walks.walker, F64(survey.earshot) + 0.3, earshot_color)
+  drawing.ring([walks.walker], F64(survey.earshot) + 0.3, earshot_color)
 
   if today.last() is some(stop) {
     plots = heard_at(walks.records, stop.time).map(index => walks.records[index].plotted)

@@ -1,0 +1,161 @@
+// The screen for sorting records into territories. It's given no way to learn who sang.
+import extra/term_ui as ui
+import extra/tui { Color, Run, Style }
+import ./chart { Chart }
+import ./desk { Desk }
+import ./grouping { HeardAtOnce, Letter, letter_name }
+import ./layout { bold, muted, record_name }
+import ./scenery { Scenery }
+import ./season
+import ./survey { Heading, heard_at }
+
+const ring_margin = 0.8
+const faint_link_color = Color.numbered(94)
+
+pub fn show(edit work: Desk, land: Scenery, edit shows_all_links: Bool) {
+  title = "Which records are the same bird?"
+  count = "Your count: {work.grouping.letters().size}"
+  layout.map_and_panel(title, map(work, land, shows_all_links), count, () => territory_list(work))
+  layout.notes(() => notes(work))
+  layout.keys([
+    ("Tab", "next record"),
+    ("Backspace", "unplace"),
+    ("w", "whole territory"),
+    ("s", "show all links"),
+  ])
+  layout.keys([
+    ("←↑↓→", "select"),
+    ("a-p", "territory"),
+    ("x", "set aside"),
+    ("u", "undo"),
+    ("Enter", "hand in"),
+    ("q", "quit"),
+  ])
+
+  for heading in Heading.all {
+    if ui.is_pressed(layout.arrow(heading)) { work.select_toward(heading) }
+  }
+
+  for letter in 0..grouping.letter_count {
+    name = letter_name(letter)
+    if ui.is_pressed(:char(name.lower_ascii())) { work.place(:territory(letter)) }
+    if ui.is_pressed(:char(name)) { work.place(:territory(letter)) }
+  }
+
+  if ui.is_pressed(:tab) { work.select_in_order(1) }
+  if ui.is_pressed(:tab, mods: :shift) { work.select_in_order(-1) }
+  if ui.is_pressed(:char('x')) { work.place(:aside) }
+  if ui.is_pressed(:backspace) { work.place(:unplaced) }
+  if ui.is_pressed(:char('w')) { work.toggle_moving_territory() }
+  if ui.is_pressed(:char('u')) { work.undo() }
+  if ui.is_pressed(:char('s')) { shows_all_links = not shows_all_links }
+}
+
+fn map(work: Desk, land: Scenery, shows_all_links: Bool) -> Chart {
+  var drawing = Chart.new(_ => chart.paper)
+  layout.draw_stream(edit drawing, land)
+  if shows_all_links {
+    for index in 0..work.records.size { draw_links(edit drawing, work, index, faint_link_color) }
+  }
+
+  for letter in work.grouping.letters() {
+    plots = work.grouping.records_in(:territory(letter)).map(index => work.records[index].plotted)
+    drawing.ring(plots, ring_margin, layout.letter_color(letter))
+  }
+
+  selected = work.selected else return drawing
+  draw_links(edit drawing, work, selected, layout.link_color)
+
+  // Where records share a square, the one that needs her attention goes on top.
+  for index in 0..work.records.size { draw_record(edit drawing, work, index, Style {}) }
+  for index in work.grouping.records_in(:unplaced) { draw_record(edit drawing, work, index, bold) }
+  for rival in rivals(work, selected) {
+    draw_record(edit drawing, work, rival, Style { bold: true, underline: true })
+  }
+
+  draw_record(edit drawing, work, selected, Style { bold: true, reverse: true })
+  drawing
+}
+
+fn draw_record(edit drawing: Chart, work: Desk, index: Size, style: Style) {
+  layout.draw_record(edit drawing, work.records[index], work.grouping.placements[index], style)
+}
+
+fn draw_links(edit drawing: Chart, work: Desk, index: Size, color: Color) {
+  for rival in rivals(work, index) {
+    drawing.line(work.records[index].plotted, work.records[rival].plotted, color)
+  }
+}
+
+fn rivals(work: Desk, index: Size) -> List<Size> {
+  heard_at(work.records, work.records[index].time).filter(other => other != index)
+}
+
+fn territory_list(work: Desk) {
+  letters = work.grouping.letters()
+  if letters.is_empty() {
+    ui.text(
+      "Press a letter to put the highlighted record in that territory.\n\nA resident sings in one "
+        + "patch on several mornings. Songs from one morning alone may be a migrant's."
+    )
+  }
+
+  if 0 < letters.size < chart.height { ui.label("  records  mornings", style: muted) }
+  for letter in letters { ui.styled_text(territory_row(work, letter), wraps: false) }
+}
+
+fn territory_row(work: Desk, letter: Letter) -> List<Run> {
+  members = work.grouping.records_in(:territory(letter))
+  var mornings = ""
+  for morning in 1..=season.mornings {
+    was_heard = members.any(index => work.records[index].time.morning == morning)
+    mornings.add(if was_heard { " {morning}" } else { " ·" })
+  }
+
+  [
+    Run { text: "{letter_name(letter)} ", style: layout.letter_badge(letter) },
+    Run { text: "{"{members.size}".pad_start(7)} {mornings}" },
+  ]
+}
+
+fn notes(work: Desk) {
+  selected = work.selected else return ui.text("You have no records, so there's nothing to sort.")
+
+  record = work.records[selected]
+  sharing = work.records.count(other => other.plotted == record.plotted) - 1
+  hidden = if sharing > 0 { " It hides {sharing} more." } else { "" }
+  ui.label("{layout.describe(selected, record)}.{hidden}", style: bold)
+
+  names = rivals(work, selected).map(rival => name_with_territory(work, rival))
+  ui.label(
+    if names.is_empty() { "It sang alone." } else { "Heard at once with {names.join(", ")}." }
+  )
+
+  if work.refusal is some(refusal) {
+    ui.label(refusal_text(work, refusal), style: layout.warning)
+  } else if work.is_moving_territory {
+    ui.label("Move its whole territory: a-p joins it to another, and x sets it aside.", style: bold)
+  } else {
+    ui.label(progress(work), style: muted)
+  }
+}
+
+fn name_with_territory(work: Desk, index: Size) -> Text {
+  :territory(letter) = work.grouping.placements[index] else return record_name(index)
+  "{record_name(index)} in {letter_name(letter)}"
+}
+
+fn refusal_text(work: Desk, refusal: HeardAtOnce) -> Text {
+  rival = name_with_territory(work, refusal.rival)
+  "No: {record_name(refusal.record)} and {rival} were heard at once, so they're different birds."
+}
+
+fn progress(work: Desk) -> Text {
+  unplaced = work.grouping.records_in(:unplaced).size
+  aside = work.grouping.records_in(:aside).size
+  if unplaced == 0 {
+    return "All placed, with {aside} set aside. Press Enter to hand in your map."
+  }
+
+  "{unplaced} of {work.records.size} still to place, and {aside} set aside."
+}

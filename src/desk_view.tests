@@ -1,0 +1,63 @@
+import ./app { App }
+import ./grid { Square }
+import ./player { Player, left, right }
+import ./season { Time }
+import ./survey { Record }
+
+fn record_at(morning: season.Morning, x: grid.Column) -> Record {
+  Record {
+    time: Time { morning, minute: 30 },
+    heard_from: Square { x: 5, y: 4 },
+    plotted: Square { x, y: 4 },
+  }
+}
+
+// Records #1 and #2 were heard at once. From west to east they lie in the order #1, #3, #2.
+fn learner_at_desk() -> Player {
+  work = Desk.new([record_at(1, 2), record_at(1, 9), record_at(4, 3)])
+  Player.of(App { ..App.new(1), phase: :sorting(work) })
+}
+
+test "the desk describes the selected record, and draws a line to the one heard with it" {
+  var learner = learner_at_desk()
+  screen = learner.press("")
+  expect screen.contains("Record #1, morning 1 at 5:30, about 60 m away.")
+  expect screen.contains("Heard at once with #2.") and screen.contains("♪1♪4⠤⠤⠤⠤⠤⠤⠤⠤⠤⠤♪1")
+  alone = learner.press(right)
+  expect alone.contains("It sang alone.") and not alone.contains("⠤")
+  expect learner.press("s").contains("⠤⠤")
+}
+
+test "a letter in either case places a record, and the panel sums up its territory" {
+  var learner = learner_at_desk()
+  screen = learner.press("aA")
+  expect screen.contains("A1A4") and screen.contains("Your count: 1")
+  expect screen.contains("A       2  1 · · 4 ·") and screen.contains("1 of 3 still to place")
+  expect learner.press("x").contains("All placed, with 1 set aside.")
+}
+
+test "a refusal names the two records" {
+  var learner = learner_at_desk()
+  screen = learner.press("aaa")
+  expect screen.contains("No: #2 and #1 in A were heard at once")
+  expect screen.contains("⠤♪1") and screen.contains("A       2  1")
+}
+
+test "w joins territories, u undoes that, and Backspace unplaces" {
+  var learner = learner_at_desk()
+  expect learner.press("aab" + left + "w").contains("Move its whole territory")
+  expect learner.press("p").contains("P1P4")
+  expect learner.press("u").contains("A1A4")
+  expect learner.press("\x7f").contains("A1♪4")
+}
+
+test "Tab and Shift-Tab go through the records in order" {
+  var learner = learner_at_desk()
+  expect learner.press("\t").contains("Record #2")
+  expect learner.press("\x1b[Z\x1b[Z").contains("Record #3")
+}
+
+test "the desk follows the last morning, even if nothing was heard" {
+  var learner = Player.of(App.new(1))
+  expect learner.press("\r".repeat(5)).contains("You have no records")
+}
