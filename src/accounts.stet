@@ -1,0 +1,127 @@
+// Sets the learner's map beside the truth, and gives an account of what became of each bird.
+import ./birds { Bird }
+import ./grouping { Grouping, Letter }
+
+// `label` is short, for a list.
+pub table Verdict  | is_mistake: Bool | label: Str {
+  split            | true             | "split"
+  merged           | true             | "merged"
+  migrant_counted  | true             | "counted"
+  overlooked       | true             | "set aside"
+  unheard          | true             | "not heard"
+  strayed          | true             | "strays"
+  migrant_mixed_in | true             | "mixed in"
+  found            | false            | "found"
+  migrant_left_out | false            | "left out"
+}
+
+pub data Account {
+  is_resident: Bool,
+  // All of the bird's records.
+  records: List<Size> = [],
+  // The learner's territories that stand for this bird.
+  territories: List<Letter> = [],
+  // Its records that are in a territory which stands for another bird.
+  strays: List<Size> = [],
+}
+
+// How many too many this bird adds to the learner's count.
+pub fn Account.surplus(self) -> Int {
+  @territories.size - if @is_resident { 1 } else { 0 }
+}
+
+pub fn Account.verdict(self) -> Verdict {
+  // A bird that changes the count is always called a mistake.
+  claim if @surplus() != 0 { result.is_mistake }
+
+  judge(@is_resident, @territories.size, not @strays.is_empty(), not @records.is_empty())
+}
+
+table judge(is_resident: Bool, territories: Size, has_strays: Bool, was_heard: Bool) -> Verdict {
+  true  | 0 | true  | _     => :merged
+  true  | 0 | false | true  => :overlooked
+  true  | 0 | false | false => :unheard
+  true  | 1 | true  | _     => :strayed
+  true  | 1 | false | _     => :found
+  true  | _ | _     | _     => :split
+  false | 0 | true  | _     => :migrant_mixed_in
+  false | 0 | false | _     => :migrant_left_out
+  false | _ | _     | _     => :migrant_counted
+}
+
+// Returns an account for each bird. Record i was sung by `flock[singers[i]]`.
+pub fn draw_up(flock: [Bird], singers: [Size], map: Grouping) -> List<Account> {
+  require singers.size == map.placements.size
+  require every singer in singers { singer < flock.size }
+
+  claim result.size == flock.size
+
+  // Each record is traced to the bird that sang it, and to no other.
+  claim every bird in 0..flock.size {
+    every record in 0..singers.size {
+      result[bird].records.has(record) == (singers[record] == bird)
+    }
+  }
+
+  // The birds' surpluses add up to the error in the count.
+  claim result.sum(account => account.surplus())
+    == map.letters().size - flock.count(bird => bird.is_resident())
+
+  // No split goes unreported, and no merger.
+  claim every i in 0..singers.size {
+    every j in 0..singers.size {
+      if map.placements[i] is :territory(a)
+          and map.placements[j] is :territory(b)
+          and (a == b) != (singers[i] == singers[j]) {
+        result[singers[i]].verdict().is_mistake or result[singers[j]].verdict().is_mistake
+      }
+    }
+  }
+
+  var accounts = flock.map(bird => Account { is_resident: bird.is_resident() })
+  for letter in map.letters() {
+    invariant every bird in 0..accounts.size {
+      accounts[bird].records.is_empty()
+        and every own in accounts[bird].territories { keeper(singers, map, own) == bird }
+    }
+
+    accounts[keeper(singers, map, letter)].territories.push(letter)
+  }
+
+  spec credited = accounts
+  for record, singer in singers {
+    invariant accounts.size == flock.size
+    invariant every bird in 0..flock.size {
+      accounts[bird].territories == credited[bird].territories
+    }
+
+    invariant every bird in 0..flock.size {
+      every done in 0..singers.size {
+        accounts[bird].records.has(done) == (done < record and singers[done] == bird)
+      }
+    }
+
+    invariant every done in 0..record {
+      if map.placements[done] is :territory(letter) {
+        accounts[singers[done]].territories.has(letter)
+          or not accounts[singers[done]].strays.is_empty()
+      }
+    }
+
+    edit account = accounts[singer]
+    account.records.push(record)
+    if map.placements[record] is :territory(letter) and not account.territories.has(letter) {
+      account.strays.push(record)
+    }
+  }
+
+  accounts
+}
+
+// A territory stands for the bird that sang the most of its records. A tie goes to the bird that's
+// listed first, and so to a resident before a migrant.
+pub fn keeper(singers: [Size], map: Grouping, letter: Letter) -> Size {
+  voices = map.records_in(:territory(letter)).map(record => singers[record])
+  loudest = voices.min_by(bird => (-voices.count(voice => voice == bird), bird))
+  loudest else panic("a territory has a record")
+}
