@@ -1,7 +1,9 @@
-// Woods that are made by hand, for tests that need to know where the birds are.
+// Woods, walks and maps that several modules' tests use.
 import random
 import ./birds { Bird }
 import ./grid { Square }
+import ./grouping { Grouping, Placement }
+import ./review { Review }
 import ./scenery { Scenery }
 import ./survey { Survey }
 import ./wood { Wood }
@@ -11,4 +13,51 @@ pub fn survey_of_row(perch_columns: [grid.Column]) -> Survey {
   var rng = random.new(1)
   flock = perch_columns.map(x => Bird { habit: :settled, perches: [Square { x, y: 8 }] })
   Survey.of_wood(Wood { scenery: Scenery.invent(edit rng), birds: flock }, rng)
+}
+
+// Walks to a square and listens there, as far as there's time to.
+fn visit(edit walks: Survey, goal: Square) {
+  while walks.has_time() and walks.walker != goal {
+    walks.step(
+      if walks.walker.x < goal.x {
+        :east
+      } else if walks.walker.x > goal.x {
+        :west
+      } else if walks.walker.y < goal.y {
+        :south
+      } else {
+        :north
+      }
+    )
+  }
+
+  if walks.has_time() { walks.listen() }
+}
+
+// Walks a loop of seven stops on each morning, as a careful surveyor would.
+pub fn full_survey(seed: u32) -> Survey {
+  route: List<(Int, Int)> = [(4, 4), (12, 4), (21, 4), (21, 11), (13, 11), (9, 11), (4, 11)]
+  var walks = Survey.new(seed)
+  loop {
+    starts_west = walks.walker.x == 0
+    for (x, y) in route {
+      visit(edit walks, if starts_west { Square { x, y } } else { Square { x: 25 - x, y: 15 - y } })
+    }
+
+    if walks.is_last_morning() { return walks }
+    walks.next_morning()
+  }
+}
+
+// Reviews the map that `choose` makes, given each record's position and its real singer. A record
+// whose place is refused is set aside.
+pub fn review_of(walks: Survey, choose: fn(Size, Size) -> Placement) -> Review {
+  var map = Grouping.new(walks.records.map(record => record.time))
+  for record in 0..walks.records.size { map.place(record, :aside) }
+  (_, songs) = walks.truth(map.hand_in() else panic("all were set aside"))
+  for record, song in songs {
+    map.place(record, choose(record, song.bird)) catch _ {}
+  }
+
+  Review.new(walks, map.hand_in() else panic("all were placed"))
 }

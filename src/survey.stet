@@ -2,6 +2,7 @@
 import random { Rng }
 import ./birds { Song }
 import ./grid { Square }
+import ./grouping { Answer }
 import ./scenery { Scenery }
 import ./season { Morning, Time }
 import ./wood { Wood }
@@ -70,6 +71,13 @@ pub fn Survey.of_wood(take place: Wood, take rng: Rng) -> Survey {
 }
 
 pub fn Survey.scenery(self) -> read Scenery { @wood.scenery }
+
+// Gives up the real wood and the song behind each record, but only for a finished map of them.
+pub fn Survey.truth(self, answer: Answer) -> (Wood, List<Song>) {
+  require answer.grouping.times == @records.map(record => record.time)
+
+  (@wood, @songs)
+}
 
 // The morning's work is over once there's no time for another stop.
 pub fn Survey.has_time(self) -> Bool { @now.minute + stop_minutes <= season.morning_minutes }
@@ -145,4 +153,19 @@ fn estimate(perch: Square, listener: Square, records: [Record], edit rng: Rng) -
   rng.shuffle(edit guesses)
   emptiest = guesses.min_by(guess => records.count(record => record.plotted == guess))
   emptiest else panic("the perch itself is always a guess")
+}
+
+// The true answer can always be given: a map that never puts two birds in one territory also never
+// joins two records that were heard at once.
+pub proof fn truth_is_never_refused(walks: Survey, placements: [grouping.Placement]) {
+  require placements.size == walks.records.size
+  require every i in 0..placements.size {
+    every j in 0..placements.size {
+      if placements[i] is :territory(_) and placements[i] == placements[j] {
+        walks.songs[i].bird == walks.songs[j].bird
+      }
+    }
+  }
+
+  claim grouping.keeps_rivals_apart(walks.records.map(record => record.time), placements)
 }
