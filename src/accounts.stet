@@ -118,10 +118,15 @@ pub fn draw_up(flock: [Bird], singers: [Size], map: Grouping) -> List<Account> {
   accounts
 }
 
-// A territory stands for the bird that sang the most of its records. A tie goes to the bird that's
-// listed first, and so to a resident before a migrant.
-pub fn keeper(singers: [Size], map: Grouping, letter: Letter) -> Size {
-  voices = map.records_in(:territory(letter)).map(record => singers[record])
-  loudest = voices.min_by(bird => (-voices.count(voice => voice == bird), bird))
-  loudest else panic("a territory has a record")
+// A territory stands for the bird that was heard in it on the most mornings, and then the most
+// often. A tie goes to the bird that's listed first, and so to a resident before a migrant.
+fn keeper(singers: [Size], map: Grouping, letter: Letter) -> Size {
+  members = map.records_in(:territory(letter))
+  best = members.map(record => singers[record]).min_by(bird => {
+    mornings =
+      members.filter(record => singers[record] == bird).map(record => map.times[record].morning)
+    (-Set.of(mornings).size, -mornings.size, bird)
+  })
+
+  best else panic("a territory has a record")
 }

@@ -6,11 +6,15 @@ const a = Placement.territory(0)
 const b = Placement.territory(1)
 const c = Placement.territory(2)
 
-// Birds 0 and 1 are residents, and bird 2 is a migrant. Each record has a turn to itself.
-fn accounts_for(records: [(Size, Placement)]) -> List<Account> {
+// Birds 0 and 1 are residents, and bird 2 is a migrant. Each record has a turn to itself, on the
+// first morning unless `second_morning_from` says otherwise.
+fn accounts_for(records: [(Size, Placement)], second_morning_from: Size = 99) -> List<Account> {
   habits: List<birds.Habit> = [:restless, :settled, :migrant(1)]
   flock = habits.map(habit => Bird { habit, perches: [Square { x: 0, y: 0 }] })
-  var map = Grouping.new(List.filled_by(records.size, minute => Time { morning: 1, minute }))
+  var map = Grouping.new(List.filled_by(records.size, index => {
+    Time { morning: if index < second_morning_from { 1 } else { 2 }, minute: index }
+  }))
+
   for index, (_, placement) in records { map.place(index, placement) }
   draw_up(flock, records.map(record => record.0), map)
 }
@@ -55,4 +59,9 @@ test "a migrant can be counted or mixed in, and loses a tie to a resident" {
 
 test "a resident can be lost by setting it aside, or by never hearing it" {
   expect verdicts([(0, :aside)]) == [:overlooked, :unheard, :migrant_left_out]
+}
+
+test "a resident that's heard on two mornings isn't lost to a noisier migrant" {
+  accounts = accounts_for([(2, a), (2, a), (2, a), (0, a), (0, a)], second_morning_from: 4)
+  expect accounts[0].verdict() is :found and accounts[2].verdict() is :migrant_mixed_in
 }
