@@ -1,0 +1,124 @@
+// Puts a review into words.
+import ./grouping { Letter, letter_name }
+import ./layout { record_name }
+import ./review { Review }
+import ./survey
+
+// Residents and migrants are numbered separately, from 1.
+pub fn bird_name(marked: Review, bird: Size) -> Text {
+  is_resident = marked.accounts[bird].is_resident
+  number = marked.accounts[..=bird].count(account => account.is_resident == is_resident)
+  if is_resident { "Wren {number}" } else { "Migrant {number}" }
+}
+
+pub fn summary(marked: Review) -> Text {
+  counted = marked.map.letters().size
+  real = marked.accounts.count(account => account.is_resident)
+  remark = if counted != real {
+    "That's {(counted - real).abs()} too {if counted > real { "many" } else { "few" }}."
+  } else if marked.accounts.any(account => account.surplus() != 0) {
+    "The count is right, but only because your mistakes cancel out."
+  } else if marked.accounts.any(account => account.verdict().is_mistake) {
+    "You found them all, though some records are with the wrong bird."
+  } else {
+    "A faultless map!"
+  }
+
+  "You counted {counted.with_noun("territory", "territories")}, and there were {real}. {remark}"
+}
+
+// Says what became of a bird, and what might have shown the learner the truth.
+pub fn verdict(marked: Review, bird: Size) -> Text {
+  account = marked.accounts[bird]
+  own = letter_list(account.territories)
+  match account.verdict() {
+    :split => {
+      "Split: {introduce(marked, bird)} is one bird, but you counted it {account.territories.size} times, as {own}. "
+        + "No record in one of those was heard at once with a record in another."
+        + stray_remark(marked, bird)
+    }
+    :merged => {
+      "Merger: {introduce(marked, bird)} has no territory on your map. It went into "
+        + "{host_list(marked, bird)}. {merger_clue(marked, bird)}"
+    }
+    :migrant_counted => {
+      "You gave {own} to {introduce(marked, bird)}. A territory needs songs from one patch on "
+        + "several mornings.{stray_remark(marked, bird)}"
+    }
+    :overlooked =>
+      "You set aside all that you heard of {introduce(marked, bird)}. {aside_clue(marked, bird)}"
+    :unheard => "You never heard {introduce(marked, bird)}. {coverage_clue(marked, bird)}"
+    :strayed => "You found {introduce(marked, bird)} as {own}.{stray_remark(marked, bird)}"
+    :migrant_mixed_in => {
+      "You mixed {introduce(marked, bird)} into {host_list(marked, bird)}. The count is unharmed."
+    }
+    :found => "You found {introduce(marked, bird)} as {own}."
+    :migrant_left_out => "You were right to set aside {introduce(marked, bird)}."
+  }
+}
+
+fn introduce(marked: Review, bird: Size) -> Text {
+  name = bird_name(marked, bird)
+  match marked.wood.birds[bird].habit {
+    :settled => name
+    :restless => "the restless {name}"
+    :migrant(morning) => "{name} (here on morning {morning} only)"
+  }
+}
+
+fn stray_remark(marked: Review, bird: Size) -> Text {
+  count = marked.accounts[bird].strays.size
+  if count == 0 {
+    ""
+  } else {
+    " You put {count} of its records in {host_list(marked, bird)}."
+  }
+}
+
+fn merger_clue(marked: Review, bird: Size) -> Text {
+  for letter in marked.hosts(bird) {
+    (record, reply) = marked.duet(bird, marked.keeper(letter)) else continue
+    return "The clue was that {record_name(record)} and {record_name(reply)} were heard at once."
+  }
+
+  "You never heard them at once. Stopping between them might have told them apart."
+}
+
+fn aside_clue(marked: Review, bird: Size) -> Text {
+  mornings =
+    Set.of(marked.accounts[bird].records.map(record => marked.records[record].time.morning))
+  if mornings.size == 1 {
+    "You heard it on just one morning, so that was a fair call. It needed more stops nearby."
+  } else {
+    "You heard it on {mornings.size} different mornings, so it couldn't be a migrant."
+  }
+}
+
+fn coverage_clue(marked: Review, bird: Size) -> Text {
+  perches = marked.wood.birds[bird].perches
+  near =
+    marked.stops.count(stop => perches.any(perch => perch.is_within(survey.earshot, stop.place)))
+  if near == 0 {
+    return "None of your stops was within earshot of its perches."
+  }
+
+  "You made {near.with_noun("stop", "stops")} within earshot of one of its perches, but it didn't sing there then."
+}
+
+// A bird's strays can be anywhere, so with more than two hosts this only has room for the letters.
+fn host_list(marked: Review, bird: Size) -> Text {
+  hosts = marked.hosts(bird)
+  if hosts.size > 2 { return letter_list(hosts) }
+  in_words(
+    hosts.map(letter => "{letter_name(letter)} with {bird_name(marked, marked.keeper(letter))}")
+  )
+}
+
+fn letter_list(letters: [Letter]) -> Text {
+  in_words(letters.map(letter => "{letter_name(letter)}"))
+}
+
+fn in_words(items: [Text]) -> Text {
+  if items.size < 2 { return items.join("") }
+  "{items[..items.size - 1].join(", ")} and {items[items.size - 1]}"
+}

@@ -1,0 +1,83 @@
+import random
+import ./birds { Bird }
+import ./fixtures { review_of }
+import ./grid { Square }
+import ./grouping { Placement }
+import ./scenery { Scenery }
+import ./survey { Survey }
+import ./wood { Wood }
+
+const a = Placement.territory(0)
+const b = Placement.territory(1)
+const c = Placement.territory(2)
+
+// The learner listens at the gate for all of some mornings. Wrens 1 and 2 and a migrant are by the
+// west gate, and Wren 3 is by the east one.
+fn survey_at_gates(mornings: Int) -> Survey {
+  var rng = random.new(1)
+  flock: List<Bird> = [
+    Bird { habit: :restless, perches: [Square { x: 2, y: 4 }] },
+    Bird { habit: :settled, perches: [Square { x: 2, y: 12 }] },
+    Bird { habit: :settled, perches: [Square { x: 22, y: 8 }] },
+    Bird { habit: :migrant(1), perches: [Square { x: 6, y: 8 }] },
+  ]
+  var walks = Survey.of_wood(Wood { scenery: Scenery.invent(edit rng), birds: flock }, rng)
+  for _ in 0..mornings {
+    while walks.has_time() { walks.listen() }
+    walks.next_morning()
+  }
+
+  walks
+}
+
+// Reviews three mornings, with one placement for all of each bird's records.
+fn by_bird(placements: [Placement]) -> Review {
+  review_of(survey_at_gates(3), (_, bird) => placements[bird])
+}
+
+test "the summary compares the counts, and isn't fooled by mistakes that cancel" {
+  expect summary(by_bird([a, b, c, :aside]))
+    == "You counted 3 territories, and there were 3. A faultless map!"
+  expect summary(by_bird([a, b, c, :territory(3)])).ends_with("That's 1 too many.")
+  expect summary(by_bird([a, :aside, :aside, :aside])).ends_with("That's 2 too few.")
+  expect summary(by_bird([a, b, :aside, c])).ends_with("your mistakes cancel out.")
+  expect summary(by_bird([a, b, c, b])).ends_with("some records are with the wrong bird.")
+}
+
+test "a split names the territories" {
+  marked = review_of(survey_at_gates(3), (record, bird) => if bird == 0 {
+    :territory(record % 3)
+  } else {
+    :aside
+  })
+
+  expect verdict(marked, 0).starts_with(
+    "Split: the restless Wren 1 is one bird, but you counted it 3 times, as A, B and C."
+  )
+}
+
+test "a merger names the other bird, and the records that told them apart if there are any" {
+  expect verdict(by_bird([a, b, a, :aside]), 2)
+    == "Merger: Wren 3 has no territory on your map. It went into A with Wren 1. "
+      + "You never heard them at once. Stopping between them might have told them apart."
+
+  marked = by_bird([a, a, c, :aside])
+  (record, reply) = marked.duet(1, 0) else panic("the neighbors were heard at once")
+  expect marked.records[record].time == marked.records[reply].time
+  expect marked.songs[record].bird == 1 and marked.songs[reply].bird == 0
+  expect verdict(marked, 1).ends_with("#{record + 1} and #{reply + 1} were heard at once.")
+}
+
+test "a migrant's verdict gives the morning of its visit" {
+  migrant = "Migrant 1 (here on morning 1 only)"
+  expect verdict(by_bird([a, b, :aside, c]), 3).starts_with("You gave C to {migrant}.")
+  expect verdict(by_bird([a, b, c, :aside]), 3) == "You were right to set aside {migrant}."
+}
+
+test "a lost resident's verdict says whether the records could have shown it" {
+  nothing = by_bird([:aside, :aside, :aside, :aside])
+  expect verdict(nothing, 1).contains("on 2 different mornings, so it couldn't be a migrant")
+  expect verdict(nothing, 2).contains("on just one morning, so that was a fair call")
+  expect verdict(review_of(survey_at_gates(1), (_, _) => :aside), 2)
+    == "You never heard Wren 3. None of your stops was within earshot of its perches."
+}
