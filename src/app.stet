@@ -1,11 +1,12 @@
 // The state of the program, and how it moves on. This module knows nothing about the screen.
 import ./desk { Desk }
+import ./review { Review }
 import ./survey { Heading, Survey }
 
 // The same number always gives the same wood.
 pub type WoodNumber = u32
 
-pub type Phase = walking | sorting(Desk)
+pub type Phase = walking | sorting(Desk) | reviewing(Review)
 
 pub data App {
   number: WoodNumber,
@@ -32,5 +33,11 @@ pub fn App.end_morning(edit self) {
     @phase = :sorting(Desk.new(@survey.records))
   } else {
     @survey.next_morning()
+  }
+}
+
+pub fn App.hand_in(edit self) {
+  if edit @phase is :sorting(work) and work.hand_in() is some(answer) {
+    @phase = :reviewing(Review.new(@survey, answer))
   }
 }

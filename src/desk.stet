@@ -1,7 +1,9 @@
 // The work at the desk after the walks: choosing a record, placing it, and taking that back.
 import ./grid { Square }
-import ./grouping { Grouping, HeardAtOnce, Placement }
+import ./grouping { Answer, Grouping, HeardAtOnce, Placement }
 import ./survey { Heading, Record }
+
+pub type Refusal = heard_at_once(HeardAtOnce) | unfinished
 
 type Snapshot { grouping: Grouping, selected: Size }
 
@@ -11,7 +13,7 @@ pub type Desk {
   // This is none only if there are no records.
   pub readonly selected: Size?,
   // Why the last move was refused, if it was.
-  pub readonly refusal: HeardAtOnce? = none,
+  pub readonly refusal: Refusal? = none,
   // The next placement is for all of the selected record's territory.
   pub readonly is_moving_territory: Bool = false,
   history: List<Frozen<Snapshot>> = [],
@@ -63,8 +65,8 @@ pub fn Desk.place(edit self, target: Placement) {
     } else {
       @grouping.place(current, target)
     }
-  } catch refusal {
-    @refusal = refusal
+  } catch pair {
+    @refusal = :heard_at_once(pair)
     return
   }
 
@@ -79,7 +81,19 @@ pub fn Desk.undo(edit self) {
   @select(snapshot.selected)
 }
 
-pub fn Desk.select_unplaced_near(edit self, square: Square) {
+// If the map isn't finished, this selects a record that still needs a place.
+pub fn Desk.hand_in(edit self) -> Answer? {
+  if @grouping.hand_in() is some(answer) { return answer }
+  current = @selected else panic("there's an unplaced record to select")
+  if @grouping.placements[current] is not :unplaced {
+    @select_unplaced_near(@records[current].plotted)
+  }
+
+  @refusal = :unfinished
+  none
+}
+
+fn Desk.select_unplaced_near(edit self, square: Square) {
   nearest = @best_record(index => {
     is_unplaced = @grouping.placements[index] is :unplaced
     if is_unplaced { @records[index].plotted.distance_squared(square) } else { none }

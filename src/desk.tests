@@ -47,7 +47,7 @@ test "placing a record moves on to the nearest unplaced one, and undoing comes b
 test "a refused move says why, and leaves nothing to undo" {
   var desk = four_records()
   for _ in 0..4 { desk.place(a) }
-  expect desk.refusal == HeardAtOnce { record: 1, rival: 0 } and desk.selected == 1
+  expect desk.refusal == :heard_at_once(HeardAtOnce { record: 1, rival: 0 }) and desk.selected == 1
   desk.undo()
   expect desk.refusal is none and desk.grouping.records_in(a) == [0, 3]
 }

@@ -2,14 +2,13 @@
 import extra/term_ui as ui
 import extra/tui { Color, Run, Style }
 import ./chart { Chart }
-import ./desk { Desk }
-import ./grouping { HeardAtOnce, Letter, letter_name }
+import ./desk { Desk, Refusal }
+import ./grouping { Letter, letter_name }
 import ./layout { bold, muted, record_name }
 import ./scenery { Scenery }
 import ./season
 import ./survey { Heading, heard_at }
 
-const ring_margin = 0.8
 const faint_link_color = Color.numbered(94)
 
 pub fn show(edit work: Desk, land: Scenery, edit shows_all_links: Bool) {
@@ -59,8 +58,7 @@ fn map(work: Desk, land: Scenery, shows_all_links: Bool) -> Chart {
   }
 
   for letter in work.grouping.letters() {
-    plots = work.grouping.records_in(:territory(letter)).map(index => work.records[index].plotted)
-    drawing.ring(plots, ring_margin, layout.letter_color(letter))
+    layout.draw_ring(edit drawing, work.records, work.grouping, letter)
   }
 
   selected = work.selected else return drawing
@@ -145,9 +143,17 @@ fn name_with_territory(work: Desk, index: Size) -> Text {
   "{record_name(index)} in {letter_name(letter)}"
 }
 
-fn refusal_text(work: Desk, refusal: HeardAtOnce) -> Text {
-  rival = name_with_territory(work, refusal.rival)
-  "No: {record_name(refusal.record)} and {rival} were heard at once, so they're different birds."
+fn refusal_text(work: Desk, refusal: Refusal) -> Text {
+  match refusal {
+    :heard_at_once(pair) => {
+      rival = name_with_territory(work, pair.rival)
+      "No: {record_name(pair.record)} and {rival} were heard at once, so they're different birds."
+    }
+    :unfinished => {
+      unplaced = work.grouping.records_in(:unplaced).size
+      "Not yet: {unplaced.with_noun("record", "records")} still to put in a territory or set aside."
+    }
+  }
 }
 
 fn progress(work: Desk) -> Text {

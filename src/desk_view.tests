@@ -61,3 +61,9 @@ test "the desk follows the last morning, even if nothing was heard" {
   var learner = Player.of(App.new(1))
   expect learner.press("\r".repeat(5)).contains("You have no records")
 }
+
+test "an unfinished map isn't handed in, and a record that needs a place is selected" {
+  var learner = learner_at_desk()
+  screen = learner.press("aa" + left + "\r")
+  expect screen.contains("Not yet: 1 record still to put") and screen.contains("Record #2")
+}

@@ -3,16 +3,19 @@ import extra/term_ui as ui
 import extra/tui { Color, Key, Run, Style }
 import ./chart { Chart }
 import ./grid
-import ./grouping { Letter, Placement, letter_name }
+import ./grouping { Grouping, Letter, Placement, letter_name }
 import ./scenery { Scenery }
 import ./survey { Heading, Record }
 
 pub const bold = Style { bold: true }
 pub const muted = Style { dim: true }
+pub const walker_style = Style { color: :numbered(51), bold: true }
 pub const warning = Style { color: :red, bold: true }
 
 // This is the color of the lines between songs that were heard at once.
 pub const link_color = Color.numbered(220)
+
+const ring_margin = 0.8
 
 const letter_colors: [u8; grouping.letter_count] = [
   210, 117, 156, 177, 215, 86, 218, 105, 187, 39, 203, 77, 201, 152, 173, 141,
@@ -66,15 +69,25 @@ pub fn letter_badge(letter: Letter) -> Style {
   Style { color: chart.paper, background: letter_color(letter), bold: true }
 }
 
-// A record is drawn as where she put it, and then the morning that she heard it.
-pub fn draw_record(edit map: Chart, record: Record, placement: Placement, style: Style) {
+// A record is marked with where she put it, and then the morning that she heard it.
+pub fn record_mark(record: Record, placement: Placement) -> (Text, Color) {
   (sign, color) = match placement {
     :unplaced => ('♪', Color.numbered(231))
     :aside => ('x', Color.numbered(244))
     :territory(letter) => (letter_name(letter), letter_color(letter))
   }
 
-  map.mark(record.plotted, "{sign}{record.time.morning}", Style { ..style, color })
+  ("{sign}{record.time.morning}", color)
+}
+
+pub fn draw_record(edit map: Chart, record: Record, placement: Placement, style: Style) {
+  (mark, color) = record_mark(record, placement)
+  map.mark(record.plotted, mark, Style { ..style, color })
+}
+
+pub fn draw_ring(edit map: Chart, records: [Record], sorted: Grouping, letter: Letter) {
+  plots = sorted.records_in(:territory(letter)).map(index => records[index].plotted)
+  map.ring(plots, ring_margin, letter_color(letter))
 }
 
 // A map that's full of records keeps only the stream, as a landmark.

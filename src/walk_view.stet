@@ -10,7 +10,6 @@ import ./survey { Heading, Stop, Survey, heard_at }
 
 const covered_tint = Color.numbered(236)
 const earshot_color = Color.numbered(241)
-const walker_style = Style { color: :numbered(51), bold: true }
 const old_record_style = Style { color: :numbered(246) }
 const new_record_style = Style { color: :numbered(231), bold: true }
 
@@ -74,7 +73,7 @@ fn map(walks: Survey, today: [Stop]) -> Chart {
     drawing.mark(record.plotted, "♪{record.time.morning}", style)
   }
 
-  drawing.mark(walks.walker, "@", walker_style)
+  drawing.mark(walks.walker, "@", layout.walker_style)
   drawing
 }
 

@@ -1,0 +1,57 @@
+import ./app { App }
+import ./desk { Desk }
+import ./fixtures { full_survey, review_of }
+import ./player { Player, down, left, right }
+
+// The map is true, except that the first wren is split in two by the order of its records.
+fn learner_with_split() -> Player {
+  walks = full_survey(3)
+  flock = review_of(walks, (_, _) => :aside).wood.birds
+  marked = review_of(walks, (record, bird) => match bird {
+    0 if record >= walks.records.size / 2 => :territory(15)
+    else => if flock[bird].is_resident() { :territory(bird) } else { :aside }
+  })
+
+  Player.of(App { number: 3, survey: walks, phase: :reviewing(marked) })
+}
+
+fn review_in(learner: Player) -> Review {
+  :reviewing(marked) = learner.state.phase else panic("the map was handed in")
+  marked
+}
+
+test "the overview has each real territory, and what each bird did to the count" {
+  var learner = learner_with_split()
+  screen = learner.press("")
+  real = review_in(learner).accounts.count(account => account.is_resident)
+  expect screen.contains("You counted {real + 1} territories, and there were {real}.")
+  expect screen.contains("Wren 1    split      +1") and screen.contains("Wren 2    found")
+  for index, sign in territory_signs { expect screen.contains(sign) == (index < real) }
+}
+
+test "a split's page goes through each record behind it, and shows where that was sung" {
+  var learner = learner_with_split()
+  first = learner.press(right)
+  expect first.contains("Wren 1: split") and first.contains("①") and not first.contains("②")
+
+  marked = review_in(learner)
+  for record in marked.trail(0) {
+    frame = learner.frame()
+    expect ui.highlighted_text(frame).contains("#{record + 1} Wren 1")
+    perch = marked.songs[record].perch
+    expect frame.text().lines()[2 + perch.y].char_list()[1 + 2 * perch.x] == '◆'
+    _ = learner.press(down)
+  }
+
+  expect learner.press(left).contains("The real territories")
+}
+
+test "handing in a finished map opens the review, and n starts another wood" {
+  walks = full_survey(3)
+  var learner =
+    Player.of(App { number: 3, survey: walks, phase: :sorting(Desk.new(walks.records)) })
+  expect learner.press("x".repeat(walks.records.size) + "\r").contains("You counted 0 territories")
+  Random.below.answer_next(41)
+  screen = learner.press("n")
+  expect screen.contains("wood 42") and screen.contains("Morning 1 of 5")
+}
