@@ -8,10 +8,13 @@ pub type WoodNumber = u32
 
 pub type Phase = walking | sorting(Desk) | reviewing(Review)
 
+pub type Dialog = help | quit | end_morning
+
 pub data App {
   number: WoodNumber,
   survey: Survey,
   phase: Phase = :walking,
+  dialog: Dialog? = none,
   shows_all_links: Bool = false,
 }
 
@@ -28,6 +31,11 @@ pub fn App.listen(edit self) {
   if @survey.has_time() { @survey.listen() }
 }
 
+// Asks first if there's still time for a stop.
+pub fn App.try_end_morning(edit self) {
+  if @survey.has_time() { @dialog = :end_morning } else { @end_morning() }
+}
+
 pub fn App.end_morning(edit self) {
   if @survey.is_last_morning() {
     @phase = :sorting(Desk.new(@survey.records))
@@ -40,4 +48,11 @@ pub fn App.hand_in(edit self) {
   if edit @phase is :sorting(work) and work.hand_in() is some(answer) {
     @phase = :reviewing(Review.new(@survey, answer))
   }
+}
+
+// Returns true if there's no work to lose, and otherwise asks first.
+pub fn App.try_quit(edit self) -> Bool {
+  if @survey.stops.is_empty() or @phase is :reviewing(_) { return true }
+  @dialog = :quit
+  false
 }

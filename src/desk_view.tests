@@ -59,7 +59,7 @@ test "Tab and Shift-Tab go through the records in order" {
 
 test "the desk follows the last morning, even if nothing was heard" {
   var learner = Player.of(App.new(1))
-  expect learner.press("\r".repeat(5)).contains("You have no records")
+  expect learner.press("\ry".repeat(5)).contains("You have no records")
 }
 
 test "an unfinished map isn't handed in, and a record that needs a place is selected" {

@@ -7,6 +7,10 @@ import ./grouping { Grouping, Letter, Placement, letter_name }
 import ./scenery { Scenery }
 import ./survey { Heading, Record }
 
+// The room that a screen needs.
+pub const columns = 80
+pub const rows = 24
+
 pub const bold = Style { bold: true }
 pub const muted = Style { dim: true }
 pub const walker_style = Style { color: :numbered(51), bold: true }
@@ -34,12 +38,12 @@ pub fn map_and_panel(title: Str, map: Chart, panel_title: Str, children: fn()) {
       ui.canvas((edit frame) => frame.put_frame(0, 0, map.frame))
     })
 
-    ui.panel(panel_title, width: :fixed(26), children: children)
+    ui.panel(panel_title, width: :fixed(columns - chart.width - 2), children: children)
   })
 }
 
 pub fn notes(children: fn()) {
-  ui.column(height: :fill, padding: (1, 0), children: children)
+  ui.column(width: :fixed(columns), height: :fill, padding: (1, 0), children: children)
 }
 
 // Each pair is a key and what it does.

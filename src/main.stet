@@ -35,6 +35,7 @@ fn run_on_screen(edit state: App) -> ui.Ending {
 fn main() -> u8 {
   options = cli.read<Options>("wrens") catch e { return cli.report(e) }
   var state = App.new(options.wood else app.random_wood_number())
+  state.dialog = :help
   ending = run_on_screen(edit state) catch e {
     return io.report(1, "wrens: can't use the terminal: {e}")
   }

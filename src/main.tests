@@ -21,7 +21,8 @@ test "q quits, and the terminal is put back" {
 test "--wood chooses the wood" {
   run_as_written()
   Env.arguments = ["--wood", "12345"]
-  Stdin.after(1s, "q")
+  Stdin.after(1s, "\r")
+  Stdin.after(2s, "q")
   expect main() == 0 and Stdout.out.contains("12345")
 }
 

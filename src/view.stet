@@ -1,14 +1,31 @@
 // Chooses the screen, and handles the keys that work on all of them.
 import extra/term_ui as ui
 import ./app { App }
+import ./desk_view
+import ./dialogs
+import ./layout
 import ./review_view
 import ./walk_view
-import ./desk_view
-import ./layout
 
 // This runs again after every key, so the state only changes inside a handler.
 pub fn show(edit state: App) {
-  ui.label(" How Many Wrens · wood {state.number}", style: layout.bold)
+  ui.with_size((columns, rows) => {
+    if columns >= layout.columns and rows >= layout.rows { return screen(edit state) }
+
+    // She can't see all of the map, so no key may spend her time or move her records.
+    ui.text(
+      "Please make this window at least {layout.columns} by {layout.rows}, or press Ctrl-C to quit."
+    )
+  })
+}
+
+fn screen(edit state: App) {
+  ui.row(width: :fixed(layout.columns), padding: (1, 0), () => {
+    ui.label("How Many Wrens · wood {state.number}", style: layout.bold)
+    ui.spacer()
+    ui.label("? help", style: layout.muted)
+  })
+
   match edit state.phase {
     :walking => walk_view.show(edit state)
     :sorting(work) => {
@@ -21,5 +38,7 @@ pub fn show(edit state: App) {
     }
   }
 
-  if ui.is_pressed(:char('q')) { ui.quit() }
+  if ui.is_pressed(:char('?')) { state.dialog = :help }
+  if ui.is_pressed(:char('q')) and state.try_quit() { ui.quit() }
+  if state.dialog is some(dialog) { dialogs.show(edit state, dialog) }
 }

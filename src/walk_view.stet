@@ -20,7 +20,7 @@ pub fn show(edit state: App) {
   }
 
   if ui.is_pressed(:char(' ')) { state.listen() }
-  if ui.is_pressed(:enter) { state.end_morning() }
+  if ui.is_pressed(:enter) { state.try_end_morning() }
 }
 
 fn draw(walks: Survey) {

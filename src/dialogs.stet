@@ -1,0 +1,69 @@
+// The instructions, and the questions that are asked before work is thrown away.
+import extra/term_ui as ui
+import ./app { App, Dialog }
+import ./layout
+import ./season
+
+const instructions = [
+  (
+    "Walk",
+    "You have five spring mornings to find how many wrens hold territories in this wood. Walk with "
+      + "the arrows, and press Space to stop and listen. Each song within earshot is plotted, but "
+      + "only roughly. Try to cover the whole wood, and listen between neighbors.",
+  ),
+  (
+    "Sort",
+    "Then put each record in a territory by pressing a letter, or set it aside with x. Songs that "
+      + "you heard at once are different birds. Songs that are far apart but never heard at once "
+      + "may be one restless bird. A migrant sings for one morning and is gone, so set it aside.",
+  ),
+  ("Check", "Hand in your map to see the real territories, and the records behind each mistake."),
+]
+
+pub fn show(edit state: App, dialog: Dialog) {
+  match dialog {
+    :help => help(edit state)
+    :quit => if ask(edit state, "Quit?", "This survey won't be saved.") { ui.quit() }
+    :end_morning => {
+      minutes = season.morning_minutes - state.survey.now.minute
+      if ask(edit state, "End the morning?", "You still have {minutes} minutes.") {
+        state.end_morning()
+      }
+    }
+  }
+}
+
+fn help(edit state: App) {
+  ui.dialog("help", "How Many Wrens", width: :fixed(72), gap: 1, () => {
+    for (heading, paragraph) in instructions {
+      ui.column(padding: (1, 0), () => {
+        ui.label(heading, style: layout.bold)
+        ui.text(paragraph)
+      })
+    }
+
+    layout.keys([("Enter", "go on"), ("q", "quit")])
+    if ui.is_pressed(:enter)
+        or ui.is_pressed(:escape)
+        or ui.is_pressed(:char(' '))
+        or ui.is_pressed(:char('?')) {
+      state.dialog = none
+    }
+
+    if ui.is_pressed(:char('q')) and state.try_quit() { ui.quit() }
+  })
+}
+
+// Returns true when the answer is yes. Enter isn't an answer, since it may be what opened the
+// dialog and still be held down.
+fn ask(edit state: App, question: Str, detail: Str) -> Bool {
+  var is_yes = false
+  ui.dialog(question, question, width: :fixed(36), gap: 1, () => {
+    ui.text(" {detail}")
+    layout.keys([("y", "yes"), ("n", "no")])
+    is_yes = ui.is_pressed(:char('y'))
+    if is_yes or ui.is_pressed(:char('n')) or ui.is_pressed(:escape) { state.dialog = none }
+  })
+
+  is_yes
+}
