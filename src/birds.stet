@@ -16,9 +16,9 @@ pub data Song { bird: Size, perch: Square }
 pub fn Bird.is_resident(self) -> Bool { @habit is not :migrant(_) }
 
 table song_chance(habit: Habit) -> F64 {
-  :settled    => 0.5
-  :restless   => 0.6
-  :migrant(_) => 0.8
+  :settled    => 0.7
+  :restless   => 0.85
+  :migrant(_) => 0.9
 }
 
 // Returns all that's sung on one turn, anywhere in the wood.

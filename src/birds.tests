@@ -10,7 +10,7 @@ fn songs_of_100_turns(bird: Bird, morning: Morning) -> List<Song> {
 test "a resident sings from each of its perches on any morning, but not on every turn" {
   songs = songs_of_100_turns(Bird { habit: :restless, perches: [oak, ash] }, each(1..=5))
   expect Set.of(songs.map(song => song.perch)) == Set.of([oak, ash])
-  expect 40 < songs.size < 80
+  expect 75 < songs.size < 95
 }
 
 test "a migrant sings on the morning of its visit, and on no other" {

@@ -12,7 +12,7 @@ pub const stop_minutes = 10
 
 // These distances are in squares.
 pub const earshot = 7
-const close_range = 4
+const close_range = 5
 
 pub table Heading | dx: Int | dy: Int {
   north           | 0       | -1

@@ -16,8 +16,8 @@ pub data Wood { scenery: Scenery, birds: List<Bird> }
 // How many perches a bird looks for, and the least and the most that it flies to reach a new one.
 table ranging(habit: Habit) -> (Int, u8, u8) {
   :settled    => (3, 1, 2)
-  :restless   => (5, 2, 4)
-  :migrant(_) => (2, 1, 2)
+  :restless   => (4, 2, 4)
+  :migrant(_) => (2, 0, 1)
 }
 
 pub fn Wood.invent(edit rng: Rng) -> Wood {
@@ -32,8 +32,12 @@ pub fn Wood.invent(edit rng: Rng) -> Wood {
 
   for _ in 0..rng.between(2, 3) {
     visit: Morning = rng.between(1, season.mornings)
-    if wood.settle(:migrant(visit), perch_spacing, edit rng) {
+
+    // A migrant takes the widest gap that there is between the other birds.
+    for spacing in reverse perch_spacing..home_spacing {
+      if not wood.settle(:migrant(visit), u8(spacing), edit rng) { continue }
       wood.add_perches(wood.birds.size - 1, edit rng)
+      break
     }
   }
 
