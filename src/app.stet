@@ -15,7 +15,7 @@ pub data App {
   survey: Survey,
   phase: Phase = :walking,
   dialog: Dialog? = none,
-  shows_all_links: Bool = false,
+  shows_close_pairs: Bool = false,
 }
 
 pub fn App.new(number: WoodNumber) -> App { App { number, survey: Survey.new(number) } }

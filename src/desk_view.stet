@@ -9,18 +9,22 @@ import ./scenery { Scenery }
 import ./season
 import ./survey { Heading, heard_at }
 
-const faint_link_color = Color.numbered(94)
+const faint_link_color = Color.numbered(136)
 
-pub fn show(edit work: Desk, land: Scenery, edit shows_all_links: Bool) {
+// Two birds heard at once and this few squares apart mark a boundary. Longer lines are only
+// clutter.
+const close_pair_reach = 6
+
+pub fn show(edit work: Desk, land: Scenery, edit shows_close_pairs: Bool) {
   title = "Which records are the same bird?"
   count = "Your count: {work.grouping.letters().size}"
-  layout.map_and_panel(title, map(work, land, shows_all_links), count, () => territory_list(work))
+  layout.map_and_panel(title, map(work, land, shows_close_pairs), count, () => territory_list(work))
   layout.notes(() => notes(work))
   layout.keys([
     ("Tab", "next record"),
     ("Backspace", "unplace"),
     ("w", "whole territory"),
-    ("s", "show all links"),
+    ("s", "show close pairs"),
   ])
   layout.keys([
     ("←↑↓→", "select"),
@@ -47,22 +51,21 @@ pub fn show(edit work: Desk, land: Scenery, edit shows_all_links: Bool) {
   if ui.is_pressed(:backspace) { work.place(:unplaced) }
   if ui.is_pressed(:char('w')) { work.toggle_moving_territory() }
   if ui.is_pressed(:char('u')) { work.undo() }
-  if ui.is_pressed(:char('s')) { shows_all_links = not shows_all_links }
+  if ui.is_pressed(:char('s')) { shows_close_pairs = not shows_close_pairs }
 }
 
-fn map(work: Desk, land: Scenery, shows_all_links: Bool) -> Chart {
+fn map(work: Desk, land: Scenery, shows_close_pairs: Bool) -> Chart {
   var drawing = Chart.new(_ => chart.paper)
   layout.draw_stream(edit drawing, land)
-  if shows_all_links {
-    for index in 0..work.records.size { draw_links(edit drawing, work, index, faint_link_color) }
-  }
-
+  if shows_close_pairs { draw_close_pairs(edit drawing, work) }
   for letter in work.grouping.letters() {
     layout.draw_ring(edit drawing, work.records, work.grouping, letter)
   }
 
   selected = work.selected else return drawing
-  draw_links(edit drawing, work, selected, layout.link_color)
+  for rival in rivals(work, selected) {
+    drawing.line(work.records[selected].plotted, work.records[rival].plotted, layout.link_color)
+  }
 
   // Where records share a square, the one that needs her attention goes on top.
   for index in 0..work.records.size { draw_record(edit drawing, work, index, Style {}) }
@@ -79,9 +82,14 @@ fn draw_record(edit drawing: Chart, work: Desk, index: Size, style: Style) {
   layout.draw_record(edit drawing, work.records[index], work.grouping.placements[index], style)
 }
 
-fn draw_links(edit drawing: Chart, work: Desk, index: Size, color: Color) {
-  for rival in rivals(work, index) {
-    drawing.line(work.records[index].plotted, work.records[rival].plotted, color)
+fn draw_close_pairs(edit drawing: Chart, work: Desk) {
+  for index, record in work.records {
+    for rival in rivals(work, index) {
+      other = work.records[rival].plotted
+      if rival < index and other.is_within(close_pair_reach, record.plotted) {
+        drawing.line(other, record.plotted, faint_link_color)
+      }
+    }
   }
 }
 

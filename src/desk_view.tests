@@ -25,7 +25,14 @@ test "the desk describes the selected record, and draws a line to the one heard 
   expect screen.contains("Heard at once with #2.") and screen.contains("♪1♪4⠤⠤⠤⠤⠤⠤⠤⠤⠤⠤♪1")
   alone = learner.press(right)
   expect alone.contains("It sang alone.") and not alone.contains("⠤")
-  expect learner.press("s").contains("⠤⠤")
+}
+
+test "s draws a line between each pair that was heard at once within six squares" {
+  gap = each(6, 7)
+  work = Desk.new([record_at(1, 0), record_at(2, 2), record_at(2, 2 + gap)])
+  var learner = Player.of(App { ..App.new(1), phase: :sorting(work) })
+  expect learner.press("s").contains("⠤") == (gap == 6)
+  expect not learner.press("s").contains("⠤")
 }
 
 test "a letter in either case places a record, and the panel sums up its territory" {

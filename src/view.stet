@@ -29,7 +29,7 @@ fn screen(edit state: App) {
   match edit state.phase {
     :walking => walk_view.show(edit state)
     :sorting(work) => {
-      desk_view.show(edit work, state.survey.scenery(), edit state.shows_all_links)
+      desk_view.show(edit work, state.survey.scenery(), edit state.shows_close_pairs)
       if ui.is_pressed(:enter) { state.hand_in() }
     }
     :reviewing(marked) => {

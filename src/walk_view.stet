@@ -79,7 +79,7 @@ fn map(walks: Survey, today: [Stop]) -> Chart {
 
 fn notebook(walks: Survey, today: [Stop]) {
   minutes_left = season.morning_minutes - walks.now.minute
-  ui.label("{walks.now.clock()}, {minutes_left} minutes left", style: bold)
+  ui.label("{walks.now.clock()}, {minutes_left.with_noun("minute", "minutes")} left", style: bold)
   ui.progress_bar(walks.now.minute, season.morning_minutes)
   ui.separator()
   for stop in today {
