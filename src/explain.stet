@@ -33,7 +33,7 @@ pub fn verdict(marked: Review, bird: Size) -> Text {
   own = letter_list(account.territories)
   match account.verdict() {
     :split => {
-      "Split: {introduce(marked, bird)} is one bird, but you counted it {account.territories.size} times, as {own}. "
+      "Split: {introduce(marked, bird)} is one bird, but you counted it {times(account.territories.size)}, as {own}. "
         + "No record in one of those was heard at once with a record in another."
         + stray_remark(marked, bird)
     }
@@ -48,11 +48,13 @@ pub fn verdict(marked: Review, bird: Size) -> Text {
     :overlooked =>
       "You set aside all that you heard of {introduce(marked, bird)}. {aside_clue(marked, bird)}"
     :unheard => "You never heard {introduce(marked, bird)}. {coverage_clue(marked, bird)}"
-    :strayed => "You found {introduce(marked, bird)} as {own}.{stray_remark(marked, bird)}"
+    :found | :strayed => {
+      "You found {introduce(marked, bird)} as {own}.{stray_remark(marked, bird)}"
+        + guest_remark(marked, bird)
+    }
     :migrant_mixed_in => {
       "You mixed {introduce(marked, bird)} into {host_list(marked, bird)}. The count is unharmed."
     }
-    :found => "You found {introduce(marked, bird)} as {own}."
     :migrant_left_out => "You were right to set aside {introduce(marked, bird)}."
   }
 }
@@ -73,6 +75,20 @@ fn stray_remark(marked: Review, bird: Size) -> Text {
   } else {
     " You put {count} of its records in {host_list(marked, bird)}."
   }
+}
+
+// The bird that survives a merger shouldn't be reported as if nothing had happened to it.
+fn guest_remark(marked: Review, bird: Size) -> Text {
+  own = marked.accounts[bird].territories
+  guests = marked.birds().filter(other => marked.hosts(other).any(letter => own.has(letter)))
+  if guests.is_empty() { return "" }
+  names = if guests.size > 3 {
+    "{guests.size} other birds"
+  } else {
+    in_words(guests.map(guest => bird_name(marked, guest)))
+  }
+
+  " You also took {names} for it."
 }
 
 fn merger_clue(marked: Review, bird: Size) -> Text {
@@ -116,6 +132,10 @@ fn host_list(marked: Review, bird: Size) -> Text {
 
 fn letter_list(letters: [Letter]) -> Text {
   in_words(letters.map(letter => "{letter_name(letter)}"))
+}
+
+fn times(count: Int) -> Text {
+  if count == 2 { "twice" } else { "{count} times" }
 }
 
 fn in_words(items: [Text]) -> Text {

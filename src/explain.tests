@@ -81,3 +81,9 @@ test "a lost resident's verdict says whether the records could have shown it" {
   expect verdict(review_of(survey_at_gates(1), (_, _) => :aside), 2)
     == "You never heard Wren 3. None of your stops was within earshot of its perches."
 }
+
+test "the bird that survives a merger is told of it" {
+  expect verdict(by_bird([a, b, a, :aside]), 0)
+    == "You found the restless Wren 1 as A. You also took Wren 3 for it."
+  expect verdict(by_bird([a, b, a, :aside]), 1) == "You found Wren 2 as B."
+}
