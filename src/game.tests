@@ -1,0 +1,83 @@
+// Plays whole games through the screen.
+import ./app { App }
+import ./desk { Desk }
+import ./fixtures { full_survey, review_of }
+import ./grouping { Placement }
+import ./player { Player, down, left, right, up }
+import ./season
+
+const keys = [
+  up,
+  down,
+  left,
+  right,
+  right,
+  " ",
+  " ",
+  "\r",
+  "\ry",
+  "a",
+  "b",
+  "c",
+  "P",
+  "x",
+  "u",
+  "w",
+  "s",
+  "\t",
+  "\x7f",
+  "?",
+  "n",
+]
+
+// An ellipsis means that the layout had to cut something off.
+fn expect_whole(screen: Str) { expect not screen.contains("…") }
+
+fn expect_rivals_apart(work: Desk) {
+  var taken = Set<(season.Time, Placement)>()
+  for index, record in work.records {
+    placement = work.grouping.placements[index]
+    if placement is not :territory(_) { continue }
+    expect not taken.has((record.time, placement))
+    taken.add((record.time, placement))
+  }
+}
+
+test "no keys break a walk or the desk" (seed: u32, starts_at_desk: Bool, choices: List<u8>) {
+  var learner = Player.of(App.new(seed))
+  if starts_at_desk {
+    learner.state.survey = full_survey(seed)
+    learner.state.phase = :sorting(Desk.new(learner.state.survey.records))
+  }
+
+  for choice in choices {
+    expect_whole(learner.press(keys[choice % keys.size]))
+    if learner.state.phase is :sorting(work) { expect_rivals_apart(work) }
+  }
+}
+
+test "every page of any map's review fits the screen" (seed: u32, letters: List<grouping.Letter>) {
+  walks = full_survey(seed)
+  marked = review_of(walks, (record, _) => {
+    if letters.is_empty() { :aside } else { :territory(letters[record % letters.size]) }
+  })
+
+  var learner = Player.of(App { number: seed, survey: walks, phase: :reviewing(marked) })
+  for _ in 0..=marked.birds().size { expect_whole(learner.press(right)) }
+}
+
+test "standing still for all of every morning makes a heap of records that can still be sorted" {
+  var learner = Player.of(App.new(77))
+  for morning in 1..=season.mornings {
+    expect_whole(
+      learner.press((if morning % 2 == 1 { right } else { left }).repeat(10) + " ".repeat(11))
+    )
+    _ = learner.press("\r")
+  }
+
+  count = learner.state.survey.records.size
+  expect count > 100 and learner.press("").contains("{count} of {count} still to place")
+  for _ in 0..count / 2 { expect_whole(learner.press("ax")) }
+  _ = learner.press("x".repeat(count))
+  expect learner.press("\r").contains("The real territories")
+}
