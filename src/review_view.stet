@@ -11,6 +11,7 @@ import ./review { Review }
 const territory_tints: List<u8> = [17, 52, 22, 53, 58, 23, 94, 54, 24]
 const territory_signs = ["①", "②", "③", "④", "⑤", "⑥", "⑦", "⑧", "⑨"]
 
+const shading_style = Style { color: :numbered(242) }
 const truth_style = Style { color: :numbered(231), bold: true }
 
 pub fn show(edit marked: Review) {
@@ -114,10 +115,8 @@ fn map(marked: Review, cast: [Size], records: [Size]) -> Chart {
 
   layout.draw_stream(edit drawing, marked.wood.scenery)
 
-  // These dots match their background, so they only show on a terminal that has no colors.
-  for square, owner in land {
-    drawing.mark(square, "· ", Style { color: :numbered(territory_tints[owner]) })
-  }
+  // The dots still show a territory on a terminal that has too few colors for its tint.
+  for square, _ in land { drawing.mark(square, "· ", shading_style) }
 
   for letter in marked.map.letters() {
     if records.any(record => marked.map.placements[record] == :territory(letter)) {
