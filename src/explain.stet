@@ -34,7 +34,7 @@ pub fn verdict(marked: Review, bird: Size) -> Text {
   match account.verdict() {
     :split => {
       "Split: {introduce(marked, bird)} is one bird, but you counted it {times(account.territories.size)}, as {own}. "
-        + "No record in one of those was heard at once with a record in another."
+        + "They never sang at once."
         + stray_remark(marked, bird)
     }
     :merged => {

@@ -87,3 +87,12 @@ test "the bird that survives a merger is told of it" {
     == "You found the restless Wren 1 as A. You also took Wren 3 for it."
   expect verdict(by_bird([a, b, a, :aside]), 1) == "You found Wren 2 as B."
 }
+
+test "a resident that was silent while she was near is told apart from one she never approached" {
+  var rng = random.new(1)
+  rare_visitor = List.filled(999, Square { x: 20, y: 8 }) + [Square { x: 2, y: 8 }]
+  flock: List<Bird> = [Bird { habit: :settled, perches: rare_visitor }]
+  var walks = Survey.of_wood(Wood { scenery: Scenery.invent(edit rng), birds: flock }, rng)
+  walks.listen()
+  expect verdict(review_of(walks, (_, _) => :aside), 0).contains("You made 1 stop within earshot")
+}

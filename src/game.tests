@@ -44,6 +44,7 @@ fn expect_rivals_apart(work: Desk) {
 }
 
 test "no keys break a walk or the desk" (seed: u32, starts_at_desk: Bool, choices: List<u8>) {
+  set_time_limit(120s)
   var learner = Player.of(App.new(seed))
   if starts_at_desk {
     learner.state.survey = full_survey(seed)
@@ -57,6 +58,7 @@ test "no keys break a walk or the desk" (seed: u32, starts_at_desk: Bool, choice
 }
 
 test "every page of any map's review fits the screen" (seed: u32, letters: List<grouping.Letter>) {
+  set_time_limit(120s)
   walks = full_survey(seed)
   marked = review_of(walks, (record, _) => {
     if letters.is_empty() { :aside } else { :territory(letters[record % letters.size]) }

@@ -60,8 +60,6 @@ pub fn keys(pairs: [(Str, Str)]) {
 // Records are numbered from 1, in the order that they were heard.
 pub fn record_name(index: Size) -> Text { "#{index + 1}" }
 
-pub fn record_names(indexes: [Size]) -> Text { indexes.map(index => record_name(index)).join(" ") }
-
 pub fn describe(index: Size, record: Record) -> Text {
   time = "morning {record.time.morning} at {record.time.clock()}"
   "Record {record_name(index)}, {time}, about {record.heard_from.meters_to(record.plotted)} m away"
