@@ -5,6 +5,10 @@
   once, and no others do.
 - **Must a record be in a group at every moment?** Here it starts out unplaced, so that setting it
   aside is always the learner's own act. The map can't be handed in while any record is unplaced.
+- **Which bird does a mixed territory stand for?** Here it's the one heard in it on the most
+  mornings, then the one heard most often, then a resident. A resident that two territories stand
+  for is *split*, and one that none stands for, though it has records in one, is *merged*. Other
+  misplaced records are *strays*, which are reported but don't change the count.
 
 ## Rules that must always hold
 1. One bird never sings from two places on the same turn.
@@ -16,3 +20,17 @@
 6. Every split or merger is shown with the records behind it, and the mistakes add up to the
    difference between my count and the real one.
 7. Nothing tells me who sang a record until I've handed in my map.
+
+## Other rules
+- A wood has five to eight residents, one or two of them restless, and two or three migrants.
+- A song from within 100 m is plotted within a square of its perch, and a farther one less exactly.
+  Records share a square only when all the squares that the song could be plotted on are taken.
+- The walks start from the west and east edges in turn. The stream and thickets don't slow a walker.
+- A morning's walking ends when there's no time for another stop, and the next begins only on Enter.
+- Ending a morning early asks first. So does quitting, from the first stop until the review.
+- After a record is first placed, the nearest unplaced one is selected.
+- There are sixteen letters for territories, which is more than a wood has birds.
+- Setting aside some of a resident's records isn't a mistake. Setting aside all of them is, and so is
+  never hearing it. A migrant that was never heard isn't mentioned.
+- In a window under 80 by 24, the game waits and ignores its keys.
+- Nothing is saved.
