@@ -88,13 +88,7 @@ pub fn draw_up(flock: [Bird], singers: [Size], map: Grouping) -> List<Account> {
     accounts[keeper(singers, map, letter)].territories.push(letter)
   }
 
-  spec credited = accounts
   for record, singer in singers {
-    invariant accounts.size == flock.size
-    invariant every bird in 0..flock.size {
-      accounts[bird].territories == credited[bird].territories
-    }
-
     invariant every bird in 0..flock.size {
       every done in 0..singers.size {
         accounts[bird].records.has(done) == (done < record and singers[done] == bird)

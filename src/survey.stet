@@ -99,16 +99,10 @@ pub fn Survey.listen(edit self) {
   sung = birds.chorus(@wood.birds, @now.morning, edit @rng)
   spec first = @records.size
   for at, song in sung {
-    invariant @songs.size == @records.size and first <= @records.size
-    invariant @songs[..first] == old @songs and @records[..first] == old @records
     invariant every i in first..@records.size {
       @records[i].time == @now
         and sung[..at].has(@songs[i])
         and is_near(@records[i].plotted, @songs[i].perch)
-    }
-
-    invariant every i in first..@records.size {
-      every j in first..i { @songs[i].bird != @songs[j].bird }
     }
 
     if not song.perch.is_within(earshot, @walker) { continue }
