@@ -42,7 +42,8 @@ On the map, `♪3` is a song from morning 3. It becomes `A3` in territory A, or 
   The birds' surpluses and shortfalls add up to the error in your count.
 
 ## What's only tested
-- The screens and keys, including that they pass the right record to the rules above.
+- The screens and keys, and the code that passes the survey's records and songs to the sorting and
+  the review.
 - That birds do sing and are heard within earshot, and that the woods make a fair lesson.
 - Which kind of mistake each verdict names, that a true map is charged with no split or merger, and
   the words and lists of records that explain a verdict.

@@ -102,6 +102,10 @@ pub fn Grouping.records_in(self, placement: Placement) -> List<Size> {
 
 // Returns the letters that are in use, in order.
 pub fn Grouping.letters(self) -> List<Letter> {
+  // So the learner's count has each of her territories once.
+  claim every letter: Letter { result.has(letter) == @placements.has(:territory(letter)) }
+  claim every i in 1..result.size { result[i - 1] < result[i] }
+
   var letters = List<Letter>()
   for letter in 0..letter_count {
     if @placements.has(:territory(letter)) { letters.push(letter) }
