@@ -1,0 +1,114 @@
+// Reads the review's pages off the screen, and checks their words against their records.
+import extra/term_ui as ui
+import ./app { App }
+import ./player { Player, down, right }
+
+const never_at_once = "They never sang at once."
+const unharmed = "The count is unharmed."
+
+// Joins up the three rows under the map.
+fn words(edit learner: Player) -> Text {
+  learner.press("").lines()[19..22].map(line => line.trim()).join(" ").trim()
+}
+
+fn turn_to(edit learner: Player, title: Str) {
+  for _ in 0..12 {
+    if learner.press(right).lines()[1].contains(title) { return }
+  }
+
+  panic("there's no page called {title}")
+}
+
+// Selects each row of the page's list in turn, and returns them in the form "A1 #1 Wren 1".
+fn rows(edit learner: Player) -> List<Text> {
+  var seen = List<Text>()
+  loop {
+    before = learner.frame()
+    selected = ui.highlighted_text(before)
+    (left, some(rest)) = selected.cut('#') else return seen
+    mark = left.words().last() else panic("a row starts with its record's mark")
+    seen.push("{mark} #{rest.lines()[0].trim()}")
+    if learner.press(down) == before.text() { return seen }
+  }
+}
+
+// Makes these nine records, and presses one key of `placements` for each, in order.
+//   5:10  #1 Wren 1, #2 Migrant 1
+//   5:20  #3 Wren 5, #4 Migrant 1
+//   5:30  #5 Wren 1, #6 Wren 5, #7 Migrant 1
+//   5:40  #8 Wren 1, #9 Migrant 1
+fn desk_in_wood_36(placements: Str) -> Player {
+  var learner = Player.of(App.new(36))
+  _ = learner.press(right.repeat(10) + " ".repeat(4) + "\ry".repeat(5))
+  for record, key in placements.char_list() {
+    :sorting(work) = learner.state.phase else panic("the walks are over")
+    selected = work.selected else panic("there are records")
+    _ = learner.press("\t".repeat((record - selected).floor_mod(9)) + "{key}")
+  }
+
+  learner
+}
+
+fn page_in_wood_36(placements: Str, title: Str) -> (Text, List<Text>) {
+  var learner = desk_in_wood_36(placements)
+  _ = learner.press("\r")
+  turn_to(edit learner, title)
+  (words(edit learner), rows(edit learner))
+}
+
+test "a split names the same two records that the desk refused to join" {
+  var learner = desk_in_wood_36("abcxbcxbx")
+  expect learner.press("\twb").contains("#1 and #2 in B were heard at once")
+  expect learner.press("\r").contains("Wren 1    split      +1")
+  turn_to(edit learner, "Wren 1: split")
+  expect words(edit learner)
+    == "Split: the restless Wren 1 is one bird, but you counted it twice, as A and B. "
+      + "#1 in A and #2 in B were heard at once, but #2 was Migrant 1."
+  expect rows(edit learner) == ["A1 #1 Wren 1", "B1 #2 Migrant 1", "B1 #5 Wren 1", "B1 #8 Wren 1"]
+}
+
+test "a migrant whose song is in a barrier isn't called harmless" {
+  (said, _) = page_in_wood_36("abcxbcxbx", "Migrant 1: mixed in")
+  expect said
+    == "You mixed Migrant 1 (here on morning 1 only) into B with Wren 1. "
+      + "Its song #2 kept apart the territories of Wren 1, which you split."
+}
+
+test "a neighbor's stray can be in a barrier" {
+  (said, listed) = page_in_wood_36("bxcxabxbx", "Wren 1: split")
+  expect said.ends_with("A and B. #5 in A and #6 in B were heard at once, but #6 was Wren 5.")
+  expect listed == ["A1 #5 Wren 1", "B1 #1 Wren 1", "B1 #6 Wren 5", "B1 #8 Wren 1"]
+  expect page_in_wood_36("bxcxabxbx", "Wren 5: strays").0
+    == "You found Wren 5 as C. You put 1 of its records in B with Wren 1."
+}
+
+test "a barrier is named even if a third territory could have joined either side" {
+  var learner = desk_in_wood_36("acdxbdxcx")
+  expect learner.press("\r").contains("Wren 1    split      +2")
+  turn_to(edit learner, "Wren 1: split")
+  said = words(edit learner)
+  expect said.ends_with("B and C. #1 in A and #2 in C were heard at once, but #2 was Migrant 1.")
+}
+
+test "both records of a barrier can be other birds'" {
+  (said, listed) = page_in_wood_36("axabxxxbx", "Wren 1: split")
+  expect said.ends_with("A and B. #3 in A (Wren 5) and #4 in B (Migrant 1) were heard at once.")
+  expect listed
+    == ["A1 #1 Wren 1", "A1 #3 Wren 5", "B1 #4 Migrant 1", "B1 #8 Wren 1", "x1 #5 Wren 1"]
+}
+
+test "a migrant's song that kept nothing apart is left off the split's page" {
+  (said, listed) = page_in_wood_36("axxbbxxbx", "Wren 1: split")
+  expect said.ends_with("A and B. {never_at_once}")
+  expect listed == ["A1 #1 Wren 1", "B1 #5 Wren 1", "B1 #8 Wren 1"]
+  expect page_in_wood_36("axxbbxxbx", "Migrant 1: mixed in").0.ends_with(unharmed)
+}
+
+test "a split names its lowest barrier, and lists the records of them all" {
+  (said, listed) = page_in_wood_36("ababbxxbx", "Wren 1: split")
+  expect said.ends_with("A and B. #1 in A and #2 in B were heard at once, but #2 was Migrant 1.")
+  expect listed == [
+    "A1 #1 Wren 1", "A1 #3 Wren 5", "B1 #2 Migrant 1", "B1 #4 Migrant 1", "B1 #5 Wren 1",
+    "B1 #8 Wren 1",
+  ]
+}
