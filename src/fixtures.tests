@@ -61,3 +61,32 @@ pub fn review_of(walks: Survey, choose: fn(Size, Size) -> Placement) -> Review {
 
   Review.new(walks, map.hand_in() else panic("all were placed"))
 }
+
+// Reviews a random map, which may be anything from nearly true to wholly muddled.
+pub fn random_review(seed: u32) -> Review {
+  var rng = random.new(seed)
+  (aside_chance, slip_chance) = (rng.float().powi(2), rng.float().powi(2))
+  letters = rng.between(2, grouping.letter_count)
+  review_of(full_survey(seed), (_, bird) => {
+    if rng.chance(aside_chance) { return Placement.aside }
+    :territory(if rng.chance(slip_chance) { rng.below(letters) } else { bird % letters })
+  })
+}
+
+// Tries to move each record in a split bird's territories to each of its others, and returns the
+// pairs of records that the desk's refusals name, lowest first.
+pub fn refused_pairs(marked: Review, bird: Size) -> List<(Size, Size)> {
+  account = marked.accounts[bird]
+  if account.verdict() is not :split { return [] }
+  var pairs = List<(Size, Size)>()
+  for from in account.territories {
+    for record in marked.map.records_in(:territory(from)) {
+      for to in account.territories {
+        var map = copy marked.map
+        map.place(record, :territory(to)) catch refusal { pairs.push((refusal.record, refusal.rival)) }
+      }
+    }
+  }
+
+  pairs.sorted()
+}

@@ -1,7 +1,11 @@
 // Reads the review's pages off the screen, and checks their words against their records.
 import extra/term_ui as ui
 import ./app { App }
+import ./explain { bird_name }
+import ./fixtures { random_review, refused_pairs }
+import ./grouping
 import ./player { Player, down, right }
+import ./review { Review }
 
 const never_at_once = "They never sang at once."
 const unharmed = "The count is unharmed."
@@ -111,4 +115,41 @@ test "a split names its lowest barrier, and lists the records of them all" {
     "A1 #1 Wren 1", "A1 #3 Wren 5", "B1 #2 Migrant 1", "B1 #4 Migrant 1", "B1 #5 Wren 1",
     "B1 #8 Wren 1",
   ]
+}
+
+fn can_join(marked: Review, from: grouping.Letter, to: grouping.Letter) -> Bool {
+  var map = copy marked.map
+  map.move_territory(from, :territory(to)) catch _ { return false }
+  true
+}
+
+test "a split's page agrees with the desk about what could be joined" (seed: u32) {
+  marked = random_review(seed)
+  for bird, account in marked.accounts {
+    said = explain.verdict(marked, bird)
+    own = account.territories
+    expect said.contains(never_at_once)
+      == (account.verdict() is :split
+        and own.all(from => own.all(to => can_join(marked, from, to))))
+
+    (first, second) = refused_pairs(marked, bird).first() else continue
+    (about_barrier, _) = said.cut_text("You put")
+    for record in [first, second] {
+      :territory(letter) = marked.map.placements[record] else panic("it was in a territory")
+      expect about_barrier.contains("#{record + 1} in {grouping.letter_name(letter)}")
+      expect about_barrier.contains(bird_name(marked, marked.songs[record].bird))
+    }
+  }
+}
+
+test "a mixed-in migrant is called harmless only if it kept no split bird apart" (seed: u32) {
+  marked = random_review(seed)
+  pairs = marked.birds().flat_map(bird => refused_pairs(marked, bird))
+  for bird, account in marked.accounts {
+    if account.verdict() is not :migrant_mixed_in { continue }
+    did_harm = pairs.any(((record, _)) => marked.songs[record].bird == bird)
+    said = explain.verdict(marked, bird)
+    expect said.contains(unharmed) == not did_harm
+    expect said.contains("kept apart the territories") == did_harm
+  }
 }

@@ -67,6 +67,18 @@ pub fn Review.hosts(self, bird: Size) -> List<Letter> {
 // Returns the records behind a bird's verdict, territory by territory. Its strays come first, each
 // lot followed by the records of the bird that they were taken for.
 pub fn Review.trail(self, bird: Size) -> List<Size> {
+  // It has each record that the desk wouldn't move from one of a split bird's territories to another.
+  claim if @accounts[bird].verdict() is :split {
+    own = @accounts[bird].territories
+    every record, placement in @map.placements {
+      every to in own {
+        if placement is :territory(from) and own.has(from) and @map.rival(record, :territory(to)) is not none {
+          result.has(record)
+        }
+      }
+    }
+  }
+
   var records = List<Size>()
   for letter in @hosts(bird) {
     records.append(@records_of(bird, :territory(letter)))
