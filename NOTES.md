@@ -1,14 +1,7 @@
 # Notes
 
 ## Open questions about the spec
-- **What is a turn?** Here it's one stop to listen. All the songs of one stop count as heard at
-  once, and no others do.
-- **Must a record be in a group at every moment?** Here it starts out unplaced, so that setting it
-  aside is always the learner's own act. The map can't be handed in while any record is unplaced.
-- **Which bird does a mixed territory stand for?** Here it's the one heard in it on the most
-  mornings, then the one heard most often, then a resident. A resident that two territories stand
-  for is *split*, and one that none stands for, though it has records in one, is *merged*. Other
-  misplaced records are *strays*, which are reported but don't change the count.
+None.
 
 ## Rules that must always hold
 1. One bird never sings from two places on the same turn.
@@ -20,8 +13,26 @@
 6. Every split or merger is shown with the records behind it, and the mistakes add up to the
    difference between my count and the real one.
 7. Nothing tells me who sang a record until I've handed in my map.
+8. The review never tells me that territories never sang at once when the desk would refuse to join
+   two of them.
+9. Each record that kept a split bird's territories apart can be selected on that bird's page.
 
 ## Other rules
+- A turn is one stop to listen. All the songs of one stop count as heard at once, and no others do.
+- A record starts out unplaced, and may stay so until the map is handed in.
+- A mixed territory stands for the bird heard in it on the most mornings, then the one heard most
+  often, then a resident. A resident that two territories stand for is *split*, and one that none
+  stands for, though it has records in one, is *merged*. Other misplaced records are *strays*, which
+  are reported but add nothing to the count.
+- Two records are a *barrier* if they were heard at once, and lie in two territories that stand for
+  the same split bird. Either or both may be another bird's. A migrant that's counted twice isn't
+  split, so it has no barriers.
+- A split with no barrier says "They never sang at once." Any other names the barrier with the lowest
+  record numbers, each record's territory, and who sang whichever wasn't this bird's. Its list and
+  map have both records of every barrier, each once, with the real singer.
+- A mixed-in migrant with a record in a barrier says that its song kept a split bird's territories
+  apart, and not that the count is unharmed. It names the first such bird, and its first such song.
+- Each page of the review fits whole at 80 by 24.
 - A wood has five to eight residents, one or two of them restless, and two or three migrants.
 - A song from within 100 m is plotted within a square of its perch, and a farther one less exactly.
   Records share a square only when all the squares that the song could be plotted on are taken.

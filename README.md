@@ -40,13 +40,16 @@ On the map, `♪3` is a song from morning 3. It becomes `A3` in territory A, or 
 - The review gives each record to the bird that sang it. If one bird's records are in two
   territories, or two birds' are in one, then at least one of those birds is marked as a mistake.
   The birds' surpluses and shortfalls add up to the error in your count.
+- If two of a split bird's territories hold records that were heard at once, the review finds such a
+  pair, and otherwise it finds none. The list for that bird's page has both records of every such pair.
 
 ## What's only tested
 - The screens and keys, and the code that passes the survey's records and songs to the sorting and
   the review.
 - That birds do sing and are heard within earshot, and that the woods make a fair lesson.
-- Which kind of mistake each verdict names, that a true map is charged with no split or merger, and
-  the words and lists of records that explain a verdict.
+- Which kind of mistake each verdict names, and that a true map is charged with no split or merger.
+- The words that explain a verdict, and the rest of each page's list. On random maps, "They never sang
+  at once" and "The count is unharmed" are checked against the moves that the desk refuses.
 
 The build lets only the review ask who sang each record. That it asks with a finished map of those
 same records is checked at run time.

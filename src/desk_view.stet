@@ -4,7 +4,7 @@ import extra/tui { Color, Run, Style }
 import ./chart { Chart }
 import ./desk { Desk, Refusal }
 import ./grouping { Letter, letter_name }
-import ./layout { bold, muted, record_name }
+import ./layout { bold, muted, name_with_territory, record_name }
 import ./scenery { Scenery }
 import ./season
 import ./survey { Heading, heard_at }
@@ -132,7 +132,7 @@ fn notes(work: Desk) {
   hidden = if sharing > 0 { " It hides {sharing} more." } else { "" }
   ui.label("{layout.describe(selected, record)}.{hidden}", style: bold)
 
-  names = rivals(work, selected).map(rival => name_with_territory(work, rival))
+  names = rivals(work, selected).map(rival => name_with_territory(work.grouping, rival))
   ui.label(
     if names.is_empty() { "It sang alone." } else { "Heard at once with {names.join(", ")}." }
   )
@@ -146,15 +146,10 @@ fn notes(work: Desk) {
   }
 }
 
-fn name_with_territory(work: Desk, index: Size) -> Text {
-  :territory(letter) = work.grouping.placements[index] else return record_name(index)
-  "{record_name(index)} in {letter_name(letter)}"
-}
-
 fn refusal_text(work: Desk, refusal: Refusal) -> Text {
   match refusal {
     :heard_at_once(pair) => {
-      rival = name_with_territory(work, pair.rival)
+      rival = name_with_territory(work.grouping, pair.rival)
       "No: {record_name(pair.record)} and {rival} were heard at once, so they're different birds."
     }
     :unfinished => {

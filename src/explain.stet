@@ -1,6 +1,6 @@
 // Puts a review into words.
 import ./grouping { Letter, letter_name }
-import ./layout { record_name }
+import ./layout { name_with_territory, record_name }
 import ./review { Review }
 import ./survey
 
@@ -10,6 +10,8 @@ pub fn bird_name(marked: Review, bird: Size) -> Text {
   number = marked.accounts[..=bird].count(account => account.is_resident == is_resident)
   if is_resident { "Wren {number}" } else { "Migrant {number}" }
 }
+
+pub fn singer(marked: Review, record: Size) -> Text { bird_name(marked, marked.songs[record].bird) }
 
 pub fn summary(marked: Review) -> Text {
   counted = marked.map.letters().size
@@ -32,11 +34,8 @@ pub fn verdict(marked: Review, bird: Size) -> Text {
   account = marked.accounts[bird]
   own = letter_list(account.territories)
   match account.verdict() {
-    :split => {
-      "Split: {introduce(marked, bird)} is one bird, but you counted it {times(account.territories.size)}, as {own}. "
-        + "They never sang at once."
-        + stray_remark(marked, bird)
-    }
+    :split =>
+      "Split: {overcount(marked, bird)} {split_clue(marked, bird)}{stray_remark(marked, bird)}"
     :merged => {
       "Merger: {introduce(marked, bird)} has no territory on your map. It went into "
         + "{host_list(marked, bird)}. {merger_clue(marked, bird)}"
@@ -53,7 +52,7 @@ pub fn verdict(marked: Review, bird: Size) -> Text {
         + guest_remark(marked, bird)
     }
     :migrant_mixed_in => {
-      "You mixed {introduce(marked, bird)} into {host_list(marked, bird)}. The count is unharmed."
+      "You mixed {introduce(marked, bird)} into {host_list(marked, bird)}. {harm_remark(marked, bird)}"
     }
     :migrant_left_out => "You were right to set aside {introduce(marked, bird)}."
   }
@@ -66,6 +65,38 @@ fn introduce(marked: Review, bird: Size) -> Text {
     :restless => "the restless {name}"
     :migrant(morning) => "{name} (here on morning {morning} only)"
   }
+}
+
+// A long list of letters, a barrier and some strays only fit on the page with the shorter wording.
+fn overcount(marked: Review, bird: Size) -> Text {
+  own = marked.accounts[bird].territories
+  name = introduce(marked, bird)
+  if own.size > 4 and marked.first_barrier(bird) is not none {
+    "you counted {name} as {letter_list(own)}."
+  } else {
+    "{name} is one bird, but you counted it {times(own.size)}, as {letter_list(own)}."
+  }
+}
+
+fn split_clue(marked: Review, bird: Size) -> Text {
+  (first, second) = marked.first_barrier(bird) else return "They never sang at once."
+  (one, other) = (name_with_territory(marked.map, first), name_with_territory(marked.map, second))
+  if [first, second].filter(record => marked.songs[record].bird != bird) is [intruder] {
+    "{one} and {other} were heard at once, but {record_name(intruder)} was {singer(marked, intruder)}."
+  } else {
+    "{one} ({singer(marked, first)}) and {other} ({singer(marked, second)}) were heard at once."
+  }
+}
+
+// A migrant that's mixed in adds no territory itself, but it can stop two from being joined.
+fn harm_remark(marked: Review, migrant: Size) -> Text {
+  for bird in marked.birds() {
+    barring = marked.barrier_records(bird)
+    song = barring.first_where(record => marked.songs[record].bird == migrant) else continue
+    return "Its song {record_name(song)} kept apart the territories of {bird_name(marked, bird)}, which you split."
+  }
+
+  "The count is unharmed."
 }
 
 fn stray_remark(marked: Review, bird: Size) -> Text {

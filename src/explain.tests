@@ -1,8 +1,9 @@
 import random
-import ./birds { Bird }
+import extra/tui
+import ./birds { Bird, Habit }
 import ./fixtures { review_of }
 import ./grid { Square }
-import ./grouping { Placement }
+import ./grouping { Grouping, Placement }
 import ./scenery { Scenery }
 import ./survey { Survey }
 import ./wood { Wood }
@@ -95,4 +96,73 @@ test "a resident that was silent while she was near is told apart from one she n
   var walks = Survey.of_wood(Wood { scenery: Scenery.invent(edit rng), birds: flock }, rng)
   walks.listen()
   expect verdict(review_of(walks, (_, _) => :aside), 0).contains("You made 1 stop within earshot")
+}
+
+// Every bird is within earshot of the west gate. The migrants come on the last morning, so their
+// records have numbers of three digits.
+fn crowded_survey() -> Survey {
+  var rng = random.new(1)
+  habits: List<Habit> = [
+    :restless,
+    :settled,
+    :settled,
+    :settled,
+    :settled,
+    :settled,
+    :migrant(5),
+    :migrant(5),
+  ]
+  flock = habits.map(habit => Bird { habit, perches: [Square { x: 3, y: 8 }] })
+  var walks = Survey.of_wood(Wood { scenery: Scenery.invent(edit rng), birds: flock }, rng)
+  loop {
+    while walks.has_time() { walks.listen() }
+    if walks.is_last_morning() { return walks }
+    walks.next_morning()
+  }
+}
+
+// Splits Wren 1 into `parts`, with a barrier between Migrant 1 and `rival`, and strays in `hosts`
+// other territories.
+fn wordy_split(walks: Survey, parts: Size, hosts: Size, rival: Size) -> Review {
+  truth = review_of(walks, (_, _) => :aside)
+  barrier = truth.duet(6, rival) else panic("they were heard at once")
+  var map = copy truth.map
+  map.place(barrier.0, :territory(0))
+  map.place(barrier.1, :territory(1))
+  for letter in 0..parts { fill(edit map, letter, truth.accounts[0].records, 1) }
+  for host in 0..hosts {
+    count = if hosts <= 2 { 5 } else { 1 }
+    fill(edit map, parts + host, truth.accounts[1 + host % 5].records, 3 * count)
+    fill(edit map, parts + host, truth.accounts[0].records, count)
+  }
+
+  review_of(walks, (record, _) => map.placements[record])
+}
+
+// Moves `count` of these records from aside into a territory.
+fn fill(edit map: Grouping, letter: grouping.Letter, records: [Size], count: Size) {
+  for _ in 0..count {
+    spare = records.first_where(
+      record => map.placements[record] is :aside and map.rival(record, :territory(letter)) is none
+    )
+    map.place(spare else panic("there are enough records"), :territory(letter))
+  }
+}
+
+test "a split's words fit with a barrier, however many territories and strays it has" {
+  set_time_limit(120s)
+  walks = crowded_survey()
+  for parts in 2..=grouping.letter_count {
+    for hosts in Set.of([2, grouping.letter_count - parts]) {
+      if parts + hosts > grouping.letter_count { continue }
+      for rival in [0, 7] {
+        said = verdict(wordy_split(walks, parts, hosts, rival), 0)
+        expect said.contains("were heard at once") and said.contains("You put") == (hosts > 0)
+
+        // The hosts could have been migrants, whose names are longer.
+        longest = said.replace("with Wren", "with Migrant")
+        expect tui.wrap([tui.Run { text: longest }], 78).size <= 3
+      }
+    }
+  }
 }

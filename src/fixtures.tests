@@ -83,7 +83,9 @@ pub fn refused_pairs(marked: Review, bird: Size) -> List<(Size, Size)> {
     for record in marked.map.records_in(:territory(from)) {
       for to in account.territories {
         var map = copy marked.map
-        map.place(record, :territory(to)) catch refusal { pairs.push((refusal.record, refusal.rival)) }
+        map.place(record, :territory(to)) catch refusal {
+          pairs.push((refusal.record, refusal.rival))
+        }
       }
     }
   }

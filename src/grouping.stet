@@ -92,6 +92,8 @@ pub fn Grouping.rival(self, record: Size, target: Placement) -> Size? {
 }
 
 pub fn Grouping.records_in(self, placement: Placement) -> List<Size> {
+  claim every record, each in @placements { result.has(record) == (each == placement) }
+
   var records = List<Size>()
   for record, each in @placements {
     if each == placement { records.push(record) }

@@ -60,6 +60,11 @@ pub fn keys(pairs: [(Str, Str)]) {
 // Records are numbered from 1, in the order that they were heard.
 pub fn record_name(index: Size) -> Text { "#{index + 1}" }
 
+pub fn name_with_territory(sorted: Grouping, index: Size) -> Text {
+  :territory(letter) = sorted.placements[index] else return record_name(index)
+  "{record_name(index)} in {letter_name(letter)}"
+}
+
 pub fn describe(index: Size, record: Record) -> Text {
   time = "morning {record.time.morning} at {record.time.clock()}"
   "Record {record_name(index)}, {time}, about {record.heard_from.meters_to(record.plotted)} m away"

@@ -30,7 +30,7 @@ fn rows(edit learner: Player) -> List<Text> {
     before = learner.frame()
     selected = ui.highlighted_text(before)
     (left, some(rest)) = selected.cut('#') else return seen
-    mark = left.words().last() else panic("a row starts with its record's mark")
+    mark = left.trim().last_bytes(2)  // The record is highlighted on the map too.
     seen.push("{mark} #{rest.lines()[0].trim()}")
     if learner.press(down) == before.text() { return seen }
   }

@@ -65,18 +65,12 @@ pub fn Review.hosts(self, bird: Size) -> List<Letter> {
 }
 
 // Returns the records behind a bird's verdict, territory by territory. Its strays come first, each
-// lot followed by the records of the bird that they were taken for.
+// lot followed by the records of the bird that they were taken for. Its own territories show its
+// records, and any other bird's that are in a barrier.
 pub fn Review.trail(self, bird: Size) -> List<Size> {
-  // It has each record that the desk wouldn't move from one of a split bird's territories to another.
-  claim if @accounts[bird].verdict() is :split {
-    own = @accounts[bird].territories
-    every record, placement in @map.placements {
-      every to in own {
-        if placement is :territory(from) and own.has(from) and @map.rival(record, :territory(to)) is not none {
-          result.has(record)
-        }
-      }
-    }
+  // Each record that kept a split bird's territories apart can be looked at.
+  claim every record in 0..@map.placements.size {
+    if @is_in_barrier(bird, record) { result.has(record) }
   }
 
   var records = List<Size>()
@@ -85,8 +79,18 @@ pub fn Review.trail(self, bird: Size) -> List<Size> {
     records.append(@records_of(@keeper(letter), :territory(letter)))
   }
 
-  for letter in @accounts[bird].territories {
-    records.append(@records_of(bird, :territory(letter)))
+  barring = @barrier_records(bird)
+  for at, letter in @accounts[bird].territories {
+    invariant every record, placement in @map.placements {
+      if barring.has(record)
+          and placement is :territory(done)
+          and @accounts[bird].territories[..at].has(done) {
+        records.has(record)
+      }
+    }
+
+    members = @map.records_in(:territory(letter))
+    records.append(members.filter(record => @songs[record].bird == bird or barring.has(record)))
   }
 
   records + @records_of(bird, :aside)
@@ -94,6 +98,63 @@ pub fn Review.trail(self, bird: Size) -> List<Size> {
 
 pub fn Review.records_of(self, bird: Size, placement: Placement) -> List<Size> {
   @accounts[bird].records.filter(record => @map.placements[record] == placement)
+}
+
+// A barrier is two records that were heard at once, and lie in two territories of one split bird.
+// Whoever sang them, they'd have made the desk refuse to join those territories.
+pub spec fn Review.is_barrier(self, bird: Size, one: Size, other: Size) -> Bool {
+  @accounts.get(bird) is some(account)
+    and account.verdict() is :split
+    and @map.placements.get(one) is some(:territory(a))
+    and @map.placements.get(other) is some(:territory(b))
+    and a != b
+    and account.territories.has(a)
+    and account.territories.has(b)
+    and @map.times[one] == @map.times[other]
+}
+
+pub spec fn Review.is_in_barrier(self, bird: Size, record: Size) -> Bool {
+  any other in 0..@map.placements.size { @is_barrier(bird, record, other) }
+}
+
+// Returns the records of all of a bird's barriers, in order.
+pub fn Review.barrier_records(self, bird: Size) -> List<Size> {
+  claim every record in 0..@map.placements.size {
+    result.has(record) == @is_in_barrier(bird, record)
+  }
+
+  account = @accounts[bird]
+  if account.verdict() is not :split { return [] }
+  var members = List<Size>()
+  for record, placement in @map.placements {
+    invariant every member in members { member < record }
+    invariant every done in 0..record {
+      members.has(done)
+        == (@map.placements[done] is :territory(own) and account.territories.has(own))
+    }
+
+    if placement is :territory(letter) and account.territories.has(letter) { members.push(record) }
+  }
+
+  members.filter(record => members.any(other => @were_heard_at_once(record, other)))
+}
+
+// Returns the barrier that has the lowest record numbers.
+pub fn Review.first_barrier(self, bird: Size) -> (Size, Size)? {
+  claim if result is none {
+    every record in 0..@map.placements.size { not @is_in_barrier(bird, record) }
+  }
+
+  claim if result is some((one, other)) { @is_barrier(bird, one, other) }
+
+  barring = @barrier_records(bird)
+  first = try barring.first()
+  second = barring.first_where(other => @were_heard_at_once(first, other))
+  (first, second else panic("a barrier has two records"))
+}
+
+fn Review.were_heard_at_once(self, record: Size, other: Size) -> Bool {
+  record != other and @map.times[record] == @map.times[other]
 }
 
 // Returns a record of each of two different birds from one turn, if they were ever heard at once.

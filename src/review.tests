@@ -1,4 +1,4 @@
-import ./fixtures { full_survey, review_of }
+import ./fixtures { full_survey, refused_pairs, review_of }
 
 test "the true map is accepted, and has no mistakes but birds that weren't heard" (seed: u32) {
   walks = full_survey(seed)
@@ -23,16 +23,17 @@ fn muddled_review(seed: u32) -> Review {
   })
 }
 
-test "a trail has all of its bird's records once, and those that they were taken for" (seed: u32) {
+test "a trail has its bird's records, and the others behind its verdict, each once" (seed: u32) {
   marked = muddled_review(seed)
   for bird in marked.birds() {
     trail = marked.trail(bird)
+    barring = refused_pairs(marked, bird).map(pair => pair.0)
     for record, song in marked.songs {
       was_taken_for = marked.map.placements[record] is :territory(letter)
         and marked.accounts[song.bird].territories.has(letter)
         and not marked.records_of(bird, :territory(letter)).is_empty()
       expect trail.count(each => each == record)
-        == if song.bird == bird or was_taken_for { 1 } else { 0 }
+        == if song.bird == bird or was_taken_for or barring.has(record) { 1 } else { 0 }
     }
   }
 }

@@ -92,7 +92,7 @@ fn bird_page(edit marked: Review, bird: Size) {
 
 fn trail_row(marked: Review, record: Size) {
   (mark, color) = layout.record_mark(marked.records[record], marked.map.placements[record])
-  singer = explain.bird_name(marked, marked.songs[record].bird)
+  singer = explain.singer(marked, record)
   ui.styled_text(
     [
       Run { text: mark, style: Style { color, background: chart.paper } },
