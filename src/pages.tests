@@ -117,6 +117,13 @@ test "a split names its lowest barrier, and lists the records of them all" {
   ]
 }
 
+test "a merger's page lists both records of its clue, though one is in another territory" {
+  expect page_in_wood_36("axcxbxxcx", "Wren 1: split").0.ends_with(never_at_once)
+  (said, listed) = page_in_wood_36("axcxbxxcx", "Wren 5: merged")
+  expect said.ends_with("The clue was that #6 and #5 were heard at once.")
+  expect listed == ["C1 #3 Wren 5", "C1 #8 Wren 1", "x1 #6 Wren 5", "B1 #5 Wren 1"]
+}
+
 fn can_join(marked: Review, from: grouping.Letter, to: grouping.Letter) -> Bool {
   var map = copy marked.map
   map.move_territory(from, :territory(to)) catch _ { return false }
