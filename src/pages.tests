@@ -1,8 +1,10 @@
 // Reads the review's pages off the screen, and checks their words against their records.
 import extra/term_ui as ui
+import extra/tui
 import ./app { App }
 import ./explain { bird_name }
 import ./fixtures { random_review, refused_pairs }
+import ./grid { Square }
 import ./grouping
 import ./player { Player, down, right }
 import ./review { Review }
@@ -158,5 +160,37 @@ test "a mixed-in migrant is called harmless only if it kept no split bird apart"
     said = explain.verdict(marked, bird)
     expect said.contains(unharmed) == not did_harm
     expect said.contains("kept apart the territories") == did_harm
+  }
+}
+
+fn records_named_in(said: Str) -> List<Size> {
+  said.words().filter_map(word => {
+    digits = try word.trim_chars(ascii_set(".,()")).strip_prefix("#")
+    Size.of((digits.to_int() else panic("# begins a record's number")) - 1)
+  })
+}
+
+fn is_highlighted(frame: tui.Frame, square: Square) -> Bool {
+  cells = frame.runs()[2 + square.y]
+    .flat_map(run => List.filled(run.text.char_count(), run.style.reverse))
+
+  // This is the square's second cell, since @ or ◆ may be drawn on its first.
+  cells[2 + 2 * square.x]
+}
+
+test "each record that a page names can be selected, in its list and on its map" (seed: u32) {
+  set_time_limit(120s)
+  var marked = random_review(seed), learner = Player.of(App.new(seed))
+  for bird in marked.birds() {
+    marked.turn_page(1)
+    trail = marked.trail(bird)
+    for record in records_named_in(explain.verdict(marked, bird)) {
+      expect trail.count(each => each == record) == 1
+      marked.row = trail.find(record) else panic("it's in the list")
+      learner.state.phase = :reviewing(marked)
+      frame = learner.frame()
+      expect ui.highlighted_text(frame).contains("#{record + 1} ")
+      expect is_highlighted(frame, marked.records[record].plotted)
+    }
   }
 }
