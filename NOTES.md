@@ -16,6 +16,7 @@ None.
 8. The review never tells me that territories never sang at once when the desk would refuse to join
    two of them.
 9. Each record that kept a split bird's territories apart can be selected on that bird's page.
+10. Each record that a page of the review names is in its list and on its map, and can be selected.
 
 ## Other rules
 - A turn is one stop to listen. All the songs of one stop count as heard at once, and no others do.

@@ -49,7 +49,8 @@ On the map, `♪3` is a song from morning 3. It becomes `A3` in territory A, or 
 - That birds do sing and are heard within earshot, and that the woods make a fair lesson.
 - Which kind of mistake each verdict names, and that a true map is charged with no split or merger.
 - The words that explain a verdict, and the rest of each page's list. On random maps, "They never sang
-  at once" and "The count is unharmed" are checked against the moves that the desk refuses.
+  at once" and "The count is unharmed" are checked against the moves that the desk refuses, and
+  each record that a page names is selected in its list and on its map.
 
 The build lets only the review ask who sang each record. That it asks with a finished map of those
 same records is checked at run time.

@@ -123,8 +123,7 @@ fn guest_remark(marked: Review, bird: Size) -> Text {
 }
 
 fn merger_clue(marked: Review, bird: Size) -> Text {
-  for letter in marked.hosts(bird) {
-    (record, reply) = marked.duet(bird, marked.keeper(letter)) else continue
+  if marked.missed_duet(bird) is some((record, reply)) {
     return "The clue was that {record_name(record)} and {record_name(reply)} were heard at once."
   }
 

@@ -66,7 +66,8 @@ pub fn Review.hosts(self, bird: Size) -> List<Letter> {
 
 // Returns the records behind a bird's verdict, territory by territory. Its strays come first, each
 // lot followed by the records of the bird that they were taken for. Its own territories show its
-// records, and any other bird's that are in a barrier.
+// records, and any other bird's that are in a barrier. Last come those that were set aside, and the
+// other half of a merger's clue if that isn't listed yet.
 pub fn Review.trail(self, bird: Size) -> List<Size> {
   // Each record that kept a split bird's territories apart can be looked at.
   claim every record in 0..@map.placements.size {
@@ -93,7 +94,9 @@ pub fn Review.trail(self, bird: Size) -> List<Size> {
     records.append(members.filter(record => @songs[record].bird == bird or barring.has(record)))
   }
 
-  records + @records_of(bird, :aside)
+  records.append(@records_of(bird, :aside))
+  if @missed_duet(bird) is some((_, reply)) { records.push_unique(reply) }
+  records
 }
 
 pub fn Review.records_of(self, bird: Size, placement: Placement) -> List<Size> {
@@ -155,6 +158,13 @@ pub fn Review.first_barrier(self, bird: Size) -> (Size, Size)? {
 
 fn Review.were_heard_at_once(self, record: Size, other: Size) -> Bool {
   record != other and @map.times[record] == @map.times[other]
+}
+
+// Returns the clue that could have prevented a merger: a record of the merged bird, and one from
+// the same turn of a bird that it was taken for. She may have put either of them anywhere.
+pub fn Review.missed_duet(self, bird: Size) -> (Size, Size)? {
+  if @accounts[bird].verdict() is not :merged { return none }
+  @hosts(bird).filter_map(letter => @duet(bird, @keeper(letter))).first()
 }
 
 // Returns a record of each of two different birds from one turn, if they were ever heard at once.

@@ -1,3 +1,4 @@
+import ./explain
 import ./fixtures { full_survey, refused_pairs, review_of }
 
 test "the true map is accepted, and has no mistakes but birds that weren't heard" (seed: u32) {
@@ -27,13 +28,15 @@ test "a trail has its bird's records, and the others behind its verdict, each on
   marked = muddled_review(seed)
   for bird in marked.birds() {
     trail = marked.trail(bird)
+    said = explain.verdict(marked, bird)
     barring = refused_pairs(marked, bird).map(pair => pair.0)
     for record, song in marked.songs {
       was_taken_for = marked.map.placements[record] is :territory(letter)
         and marked.accounts[song.bird].territories.has(letter)
         and not marked.records_of(bird, :territory(letter)).is_empty()
+      is_named = said.contains("#{record + 1} ")
       expect trail.count(each => each == record)
-        == if song.bird == bird or was_taken_for or barring.has(record) { 1 } else { 0 }
+        == if song.bird == bird or was_taken_for or barring.has(record) or is_named { 1 } else { 0 }
     }
   }
 }
