@@ -20,6 +20,8 @@ None.
 
 ## Other rules
 - A turn is one stop to listen. All the songs of one stop count as heard at once, and no others do.
+- The records of one stop are numbered as the map is read, from north to south and then from west to
+  east, so that their numbers don't give away a migrant or a restless bird.
 - A record starts out unplaced, and may stay so until the map is handed in.
 - A mixed territory stands for the bird heard in it on the most mornings, then the one heard most
   often, then a resident. A resident that two territories stand for is *split*, and one that none

@@ -26,6 +26,9 @@ pub data Record { time: Time, heard_from: Square, plotted: Square }
 
 pub data Stop { time: Time, place: Square }
 
+// A song, and where the learner takes it to have come from.
+data Plot { song: Song, square: Square }
+
 // `songs[i]` is the truth behind `records[i]`.
 pub type Survey {
   wood: Wood,
@@ -50,6 +53,16 @@ pub type Survey {
   }
   // A song is plotted no more than 45 meters from where it was sung.
   claim every i in 0..@records.size { is_near(@records[i].plotted, @songs[i].perch) }
+  // The songs of one stop are numbered as the map is read, so a number says nothing of who sang.
+  claim every i in 0..@records.size {
+    every j in 0..i {
+      if @records[j].time == @records[i].time {
+        not reads_before(@records[i].plotted, @records[j].plotted)
+      }
+    }
+  }
+
+spec fn reads_before(a: Square, b: Square) -> Bool { a.y < b.y or (a.y == b.y and a.x < b.x) }
 
 spec fn is_before(a: Time, b: Time) -> Bool {
   a.morning < b.morning or (a.morning == b.morning and a.minute < b.minute)
@@ -97,20 +110,21 @@ pub fn Survey.listen(edit self) {
   require @has_time()
 
   sung = birds.chorus(@wood.birds, @now.morning, edit @rng)
-  spec first = @records.size
-  for at, song in sung {
-    invariant every i in first..@records.size {
-      @records[i].time == @now
-        and sung[..at].has(@songs[i])
-        and is_near(@records[i].plotted, @songs[i].perch)
-    }
-
-    if not song.perch.is_within(earshot, @walker) { continue }
-    plotted = estimate(song.perch, @walker, @records, edit @rng)
-    @records.push(Record { time: @now, heard_from: @walker, plotted })
-    @songs.push(song)
+  heard = sung.filter(song => song.perch.is_within(earshot, @walker))
+  prove heard.all_distinct(song => song.bird)
+  plots = in_reading_order(plot(heard, @walker, @records, edit @rng))
+  prove plots.all_distinct(each => each.song.bird)
+  prove every each in plots {
+    sung.has(each.song) and is_near(each.square, each.song.perch)
   }
 
+  @records.append(plots.map(each => Record {
+    time: @now,
+    heard_from: @walker,
+    plotted: each.square,
+  }))
+
+  @songs.append(plots.map(each => each.song))
   @stops.push(Stop { time: @now, place: @walker })
   @now.minute += stop_minutes
 }
@@ -137,15 +151,47 @@ fn gate(morning: Morning) -> Square {
   Square { x: if morning % 2 == 1 { 0 } else { grid.columns - 1 }, y: grid.rows / 2 }
 }
 
+fn plot(heard: [Song], listener: Square, records: [Record], edit rng: Rng) -> List<Plot> {
+  claim result.size == heard.size
+  claim every at, each in result {
+    each.song == heard[at] and is_near(each.square, each.song.perch)
+  }
+
+  var taken = records.map(record => record.plotted), plots = List<Plot>()
+  for song in heard {
+    square = estimate(song.perch, listener, taken, edit rng)
+    taken.push(square)
+    plots.push(Plot { song, square })
+  }
+
+  plots
+}
+
+// Songs come in the order of the wood's birds, with the restless ones first and the migrants last.
+// So even two that are plotted on one square are put in order by place, and not left as they came.
+fn in_reading_order(plots: [Plot]) -> List<Plot> {
+  claim is_permutation(result, plots)
+  claim result.all_distinct(each => each.song.bird)
+      == plots.all_distinct(each => each.song.bird) by {
+    permutation_distinct(result, plots, each => each.song.bird)
+  }
+
+  claim every i in 0..result.size {
+    every j in 0..i { not reads_before(result[i].square, result[j].square) }
+  }
+
+  plots.sorted_by(each => (each.square.y, each.square.x, each.song.perch.y, each.song.perch.x))
+}
+
 // Guesses where a song came from, and guesses worse from far away. It prefers a square that has the
 // fewest records, so that one hides another only when there's no room left.
-fn estimate(perch: Square, listener: Square, records: [Record], edit rng: Rng) -> Square {
+fn estimate(perch: Square, listener: Square, taken: [Square], edit rng: Rng) -> Square {
   claim is_near(result, perch)
 
   error_squared = if perch.is_within(close_range, listener) { 2 } else { 5 }
   var guesses = grid.all_squares().filter(square => square.distance_squared(perch) <= error_squared)
   rng.shuffle(edit guesses)
-  emptiest = guesses.min_by(guess => records.count(record => record.plotted == guess))
+  emptiest = guesses.min_by(guess => taken.count(square => square == guess))
   emptiest else panic("the perch itself is always a guess")
 }
 

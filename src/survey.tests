@@ -46,3 +46,19 @@ test "a nearby song is plotted within a square, and hides another only when thos
   expect plots.size > 9 and Set.of(plots[..9]).size == 9
   expect plots.all(plot => 2 <= plot.x <= 4 and 7 <= plot.y <= 9)
 }
+
+// The wood lists its restless birds first and its migrants last, so that order would give them
+// away.
+test "songs heard at once are numbered by where they're plotted, and not by who sang" {
+  var survey = survey_of_row(each([1, 6], [6, 1]))
+  survey.listen_all_morning()
+  var pairs = 0
+  for stop in survey.stops {
+    [first, second] = heard_at(survey.records, stop.time) else continue
+    (one, other) = (survey.records[first].plotted, survey.records[second].plotted)
+    expect (one.y, one.x) < (other.y, other.x)
+    pairs += 1
+  }
+
+  expect pairs >= 3
+}
