@@ -13,7 +13,11 @@ pub data Bird { habit: Habit, perches: Perches }
 // `bird` is a position in the wood's list of birds.
 pub data Song { bird: Size, perch: Square }
 
-pub fn Bird.is_resident(self) -> Bool { @habit is not :migrant(_) }
+pub fn Bird.is_resident(self) -> Bool {
+  claim result == (@habit is :settled | :restless)
+
+  @habit is not :migrant(_)
+}
 
 table song_chance(habit: Habit) -> F64 {
   :settled    => 0.7

@@ -61,6 +61,29 @@ pub type Survey {
       }
     }
   }
+  // Each stop is a turn of its own.
+  claim every stop in @stops { is_before(stop.time, @now) }
+  claim every i in 0..@stops.size {
+    every j in 0..i { is_before(@stops[j].time, @stops[i].time) }
+  }
+  // Each record was made at a stop, of a song that was no more than 140 meters away.
+  claim every i, record in @records {
+    @stops.has(Stop { time: record.time, place: record.heard_from })
+      and is_audible(@songs[i], record.heard_from)
+  }
+  // Nothing that she has noted is ever lost or changed, and nor is the truth behind it.
+  claim every method {
+    (old @records).is_prefix_of(@records)
+      and (old @songs).is_prefix_of(@songs)
+      and (old @stops).is_prefix_of(@stops)
+      and identical(@wood, old @wood)
+  }
+  claim every method except [listen] { @records == old @records and @stops == old @stops }
+
+spec fn is_audible(song: Song, listener: Square) -> Bool {
+  (dx, dy) = (song.perch.x - listener.x, song.perch.y - listener.y)
+  dx * dx + dy * dy <= 7 * 7
+}
 
 spec fn reads_before(a: Square, b: Square) -> Bool { a.y < b.y or (a.y == b.y and a.x < b.x) }
 
@@ -89,6 +112,8 @@ pub fn Survey.scenery(self) -> read Scenery { @wood.scenery }
 pub fn Survey.truth(self, answer: Answer) -> (Wood, List<Song>) {
   require answer.grouping.times == @records.map(record => record.time)
 
+  claim identical(result.0, @wood) and result.1 == @songs
+
   (@wood, @songs)
 }
 
@@ -109,10 +134,26 @@ pub fn Survey.step(edit self, heading: Heading) {
 pub fn Survey.listen(edit self) {
   require @has_time()
 
+  claim @stops == old @stops + [Stop { time: old @now, place: old @walker }]
+  claim every record in @records[(old @records).size..] {
+    record.time == old @now and record.heard_from == old @walker
+  }
+
+  // There's a new record for each song of this turn that's within earshot, and for no other.
+  claim is_permutation(
+    @songs[(old @songs).size..],
+    (old self).next_chorus().filter(song => is_audible(song, old @walker)),
+  )
+
   sung = birds.chorus(@wood.birds, @now.morning, edit @rng)
   heard = sung.filter(song => song.perch.is_within(earshot, @walker))
+  prove sung == (old self).next_chorus()
+  prove heard == sung.filter(song => is_audible(song, old @walker))
   prove heard.all_distinct(song => song.bird)
-  plots = in_reading_order(plot(heard, @walker, @records, edit @rng))
+  guessed = plot(heard, @walker, @records, edit @rng)
+  plots = in_reading_order(guessed)
+  prove guessed.map(each => each.song) == heard
+  proof permutation_map(plots, guessed, each => each.song)
   prove plots.all_distinct(each => each.song.bird)
   prove every each in plots {
     sung.has(each.song) and is_near(each.square, each.song.perch)
@@ -125,8 +166,15 @@ pub fn Survey.listen(edit self) {
   }))
 
   @songs.append(plots.map(each => each.song))
+  prove @songs[(old @songs).size..] == plots.map(each => each.song)
   @stops.push(Stop { time: @now, place: @walker })
   @now.minute += stop_minutes
+}
+
+// Claims use this to name what the birds are about to sing.
+fn Survey.next_chorus(self) -> List<Song> {
+  var rng = copy @rng
+  birds.chorus(@wood.birds, @now.morning, edit rng)
 }
 
 pub fn Survey.next_morning(edit self) {
@@ -138,6 +186,9 @@ pub fn Survey.next_morning(edit self) {
 
 // Returns the positions in `records` of the songs that were heard on one turn.
 pub fn heard_at(records: [Record], time: Time) -> List<Size> {
+  claim every index in result { index < records.size }
+  claim every index, record in records { result.has(index) == (record.time == time) }
+
   var found = List<Size>()
   for index, record in records {
     if record.time == time { found.push(index) }
