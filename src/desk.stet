@@ -1,7 +1,7 @@
 // The work at the desk after the walks: choosing a record, placing it, and taking that back.
 import ./grid { Square }
 import ./grouping { Answer, Grouping, HeardAtOnce, Placement }
-import ./survey { Heading, Record }
+import ./survey { Heading, Record, are_times_of }
 
 pub type Refusal = heard_at_once(HeardAtOnce) | unfinished
 
@@ -18,8 +18,31 @@ pub type Desk {
   pub readonly is_moving_territory: Bool = false,
   history: List<Frozen<Snapshot>> = [],
 }
+  // The grouping goes by the times of these same records, and so does any that undoing brings back.
+  claim are_times_of(@grouping.times, @records)
+  claim every past in @history {
+    are_times_of(past.grouping.times, @records) and past.selected < @records.size
+  }
+  claim if @selected is some(index) { index < @records.size } else { @records.is_empty() }
+  claim every method { @records == old @records }
+  // Only placing and undoing move a record, so none is set aside but by the learner.
+  claim every method except [place, undo] {
+    @grouping == old @grouping and @history == old @history
+  }
+
+// Whatever she does at a desk, two records that she heard at once are never in one territory.
+pub proof fn rivals_are_apart(work: Desk, one: Size, other: Size) {
+  require one < work.records.size, other < work.records.size, one != other
+  require work.records[one].time == work.records[other].time
+
+  claim work.grouping.placements[one] is not :territory(_)
+    or work.grouping.placements[one] != work.grouping.placements[other]
+}
 
 pub fn Desk.new(take records: List<Record>) -> Desk {
+  claim result.records == records and result.history.is_empty()
+  claim every placement in result.grouping.placements { placement is :unplaced }
+
   Desk {
     grouping: Grouping.new(records.map(record => record.time)),
     selected: records.find_min_by(record => record.plotted.x + record.plotted.y),
@@ -54,6 +77,27 @@ pub fn Desk.toggle_moving_territory(edit self) {
 
 // After a record is placed for the first time, the nearest one that's still unplaced is selected.
 pub fn Desk.place(edit self, target: Placement) {
+  // A move is made in full, unless it would join two records that were heard at once. Then nothing
+  // moves, and the refusal names two such records.
+  claim if (old self).would_join_rivals(target) {
+    @grouping == old @grouping
+      and @refusal is some(:heard_at_once(pair))
+      and (old self).would_join(pair.record, pair.rival, target)
+  } else {
+    every record, placement in @grouping.placements {
+      placement == (old self).placement_after(record, target)
+    }
+  }
+
+  // A move that changes anything can be undone.
+  claim if @grouping == old @grouping {
+    @history == old @history
+  } else {
+    @history.last() is some(past)
+      and past.grouping == old @grouping
+      and @history[..@history.size - 1] == old @history
+  }
+
   current = @selected else return
   before = @grouping
   was = before.placements[current]
@@ -75,7 +119,35 @@ pub fn Desk.place(edit self, target: Placement) {
   if was is :unplaced { @select_unplaced_near(@records[current].plotted) }
 }
 
+// Says where a record would be if the selected one, or its whole territory, went to `target`.
+spec fn Desk.placement_after(self, record: Size, target: Placement) -> Placement? {
+  was = try @grouping.placements.get(record)
+  current = @selected else return was
+  goes_along =
+    @is_moving_territory and was is :territory(_) and @grouping.placements.get(current) == was
+  if record == current or goes_along { target } else { was }
+}
+
+// Says whether that move would leave these two records in one territory, though heard at once.
+spec fn Desk.would_join(self, one: Size, other: Size, target: Placement) -> Bool {
+  one != other
+    and @records.get(one) is some(first)
+    and @records.get(other) is some(second)
+    and first.time == second.time
+    and @placement_after(one, target) is some(:territory(_))
+    and @placement_after(one, target) == @placement_after(other, target)
+}
+
+spec fn Desk.would_join_rivals(self, target: Placement) -> Bool {
+  any one in 0..@records.size {
+    any other in 0..@records.size { @would_join(one, other, target) }
+  }
+}
+
 pub fn Desk.undo(edit self) {
+  claim @grouping == ((old @history).last()?.grouping else old @grouping)
+  claim @history == (old @history).first_items(max((old @history).size - 1, 0))
+
   snapshot = @history.pop() else return
   @grouping = snapshot.grouping
   @select(snapshot.selected)
@@ -83,6 +155,9 @@ pub fn Desk.undo(edit self) {
 
 // If the map isn't finished, this selects a record that still needs a place.
 pub fn Desk.hand_in(edit self) -> Answer? {
+  claim (result is none) == @grouping.placements.has(:unplaced)
+  claim if result is some(answer) { answer.grouping == @grouping }
+
   if @grouping.hand_in() is some(answer) { return answer }
   current = @selected else panic("there's an unplaced record to select")
   if @grouping.placements[current] is not :unplaced {
@@ -103,6 +178,8 @@ fn Desk.select_unplaced_near(edit self, square: Square) {
 }
 
 fn Desk.select(edit self, index: Size) {
+  proved require index < @records.size
+
   @selected = index
   @refusal = none
   @is_moving_territory = false

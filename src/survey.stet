@@ -184,6 +184,10 @@ pub fn Survey.next_morning(edit self) {
   @walker = gate(@now.morning)
 }
 
+pub spec fn are_times_of(times: [Time], records: [Record]) -> Bool {
+  times.size == records.size and every i, record in records { times[i] == record.time }
+}
+
 // Returns the positions in `records` of the songs that were heard on one turn.
 pub fn heard_at(records: [Record], time: Time) -> List<Size> {
   claim every index in result { index < records.size }
