@@ -1,6 +1,7 @@
 // Sets the learner's map beside the truth, and gives an account of what became of each bird.
 import ./birds { Bird }
 import ./grouping { Grouping, Letter }
+import ./season
 
 // `label` is short, for a list.
 pub table Verdict  | is_mistake: Bool | label: Str {
@@ -114,13 +115,74 @@ pub fn draw_up(flock: [Bird], singers: [Size], map: Grouping) -> List<Account> {
 
 // A territory stands for the bird that was heard in it on the most mornings, and then the most
 // often. A tie goes to the bird that's listed first, and so to a resident before a migrant.
+pub spec fn stands_for(singers: [Size], map: Grouping, letter: Letter, bird: Size) -> Bool {
+  is_heard_in(singers, map, letter, bird) and every record, other in singers {
+    if is_in(map, record, letter) and other != bird { outsings(singers, map, letter, bird, other) }
+  }
+}
+
+pub spec fn is_in(map: Grouping, record: Int, letter: Letter) -> Bool {
+  map.placements.get(record) is some(:territory(own)) and own == letter
+}
+
+spec fn is_heard_in(singers: [Size], map: Grouping, letter: Letter, bird: Size) -> Bool {
+  any record in 0..singers.size { singers[record] == bird and is_in(map, record, letter) }
+}
+
+spec fn outsings(singers: [Size], map: Grouping, letter: Letter, bird: Size, other: Size) -> Bool {
+  lead = mornings_in(singers, map, letter, bird) - mornings_in(singers, map, letter, other)
+  extra = songs_in(singers, map, letter, bird) - songs_in(singers, map, letter, other)
+  lead > 0 or (lead == 0 and (extra > 0 or (extra == 0 and bird < other)))
+}
+
+spec fn mornings_in(singers: [Size], map: Grouping, letter: Letter, bird: Size) -> Int {
+  range_list(1, season.mornings + 1).count(morning => any record in 0..singers.size {
+    singers[record] == bird
+      and is_in(map, record, letter)
+      and map.times.get(record)?.morning == morning
+  })
+}
+
+spec fn songs_in(singers: [Size], map: Grouping, letter: Letter, bird: Size) -> Int {
+  range_list(0, singers.size)
+    .count(record => singers[record] == bird and is_in(map, record, letter))
+}
+
 fn keeper(singers: [Size], map: Grouping, letter: Letter) -> Size {
-  members = map.records_in(:territory(letter))
-  best = members.map(record => singers[record]).min_by(bird => {
-    mornings =
-      members.filter(record => singers[record] == bird).map(record => map.times[record].morning)
-    (-Set.of(mornings).size, -mornings.size, bird)
+  proved require singers.size == map.placements.size
+
+  claim stands_for(singers, map, letter, result)
+
+  candidates = map.records_in(:territory(letter)).map(record => singers[record])
+  best = candidates.min_by(bird => {
+    (mornings, songs) = presence(singers, map, letter, bird)
+    (-mornings, -songs, bird)
   })
 
   best else panic("a territory has a record")
+}
+
+// Returns how many mornings a bird was heard on in a territory, and how many times.
+fn presence(singers: [Size], map: Grouping, letter: Letter, bird: Size) -> (Size, Size) {
+  proved require singers.size == map.placements.size
+
+  claim result.0 == mornings_in(singers, map, letter, bird)
+  claim result.1 == songs_in(singers, map, letter, bird)
+
+  var was_heard = [false; season.mornings], songs: Size = 0
+  for record, singer in singers {
+    invariant songs
+      == range_list(0, record).count(done => singers[done] == bird and is_in(map, done, letter))
+    invariant every day in 0..season.mornings {
+      was_heard[day] == any done in 0..record {
+        singers[done] == bird and is_in(map, done, letter) and map.times[done].morning == day + 1
+      }
+    }
+
+    if singer != bird or map.placements[record] != :territory(letter) { continue }
+    was_heard[map.times[record].morning - 1] = true
+    songs += 1
+  }
+
+  (was_heard.count(each => each), songs)
 }

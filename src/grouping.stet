@@ -93,6 +93,7 @@ pub fn Grouping.rival(self, record: Size, target: Placement) -> Size? {
 
 pub fn Grouping.records_in(self, placement: Placement) -> List<Size> {
   claim every record, each in @placements { result.has(record) == (each == placement) }
+  claim every record in result { record < @placements.size }
 
   var records = List<Size>()
   for record, each in @placements {
