@@ -50,12 +50,47 @@ table judge(is_resident: Bool, territories: Size, has_strays: Bool, was_heard: B
   false | _ | _     | _     => :migrant_counted
 }
 
+// Says all that belongs in a bird's account, if record i was sung by bird `singers[i]`.
+pub spec fn Account.is_true_of(self, bird: Size, singers: [Size], map: Grouping) -> Bool {
+  rises(@records)
+    and rises(@strays)
+    and (every i in 0..@territories.size {
+      every j in 0..i { @territories[j] < @territories[i] }
+    })
+    and (every record: Size { @records.has(record) == (singers.get(record) == bird) })
+    and (every letter: Letter {
+      @territories.has(letter) == stands_for(singers, map, letter, bird)
+    })
+    and every record: Size {
+      @strays.has(record)
+        == (@records.has(record)
+          and map.placements.get(record) is some(:territory(letter))
+          and not @territories.has(letter))
+    }
+}
+
+spec fn rises(records: [Size]) -> Bool {
+  every i in 0..records.size {
+    every j in 0..i { records[j] < records[i] }
+  }
+}
+
 // Returns an account for each bird. Record i was sung by `flock[singers[i]]`.
 pub fn draw_up(flock: [Bird], singers: [Size], map: Grouping) -> List<Account> {
   require singers.size == map.placements.size
   require every singer in singers { singer < flock.size }
 
   claim result.size == flock.size
+  claim every bird, account in result {
+    account.is_resident == flock[bird].is_resident() and account.is_true_of(bird, singers, map)
+  }
+
+  // No territory is left out.
+  claim every letter: Letter {
+    if map.placements.has(:territory(letter)) {
+      any account in result { account.territories.has(letter) }
+    }
+  }
 
   // Each record is traced to the bird that sang it, and to no other.
   claim every bird in 0..flock.size {
@@ -80,26 +115,70 @@ pub fn draw_up(flock: [Bird], singers: [Size], map: Grouping) -> List<Account> {
   }
 
   var accounts = flock.map(bird => Account { is_resident: bird.is_resident() })
-  for letter in map.letters() {
-    invariant every bird in 0..accounts.size {
-      accounts[bird].records.is_empty()
-        and every own in accounts[bird].territories { keeper(singers, map, own) == bird }
-    }
-
-    accounts[keeper(singers, map, letter)].territories.push(letter)
+  letters = map.letters()
+  prove every i in 0..letters.size {
+    every j in 0..i { letters[j] < letters[i] }
   }
 
-  for record, singer in singers {
-    invariant every bird in 0..flock.size {
-      every done in 0..singers.size {
-        accounts[bird].records.has(done) == (done < record and singers[done] == bird)
+  for at, letter in letters {
+    invariant every bird, account in accounts {
+      account.records.is_empty()
+        and account.strays.is_empty()
+        and account.is_resident == flock[bird].is_resident()
+    }
+
+    invariant every account in accounts {
+      every i in 0..account.territories.size {
+        every j in 0..i { account.territories[j] < account.territories[i] }
       }
     }
 
-    invariant every done in 0..record {
-      if map.placements[done] is :territory(letter) {
-        accounts[singers[done]].territories.has(letter)
-          or not accounts[singers[done]].strays.is_empty()
+    invariant every bird, account in accounts {
+      every own: Letter {
+        account.territories.has(own)
+          == (letters[..at].has(own) and stands_for(singers, map, own, bird))
+      }
+    }
+
+    invariant every own in letters[..at] {
+      any account in accounts { account.territories.has(own) }
+    }
+
+    bird = keeper(singers, map, letter)
+    prove every other in 0..accounts.size {
+      stands_for(singers, map, letter, other) == (other == bird)
+    }
+
+    prove every own in accounts[bird].territories { own < letter }
+    accounts[bird].territories.push(letter)
+  }
+
+  spec with_territories = accounts
+  prove every bird, account in accounts {
+    every own: Letter {
+      account.territories.has(own) == stands_for(singers, map, own, bird)
+    }
+  }
+
+  for record, singer in singers {
+    invariant every bird, account in accounts {
+      account.territories == with_territories[bird].territories
+        and account.is_resident == flock[bird].is_resident()
+    }
+
+    invariant every account in accounts { rises(account.records) and rises(account.strays) }
+    invariant every bird, account in accounts {
+      every done: Size {
+        account.records.has(done) == (done < record and singers[done] == bird)
+      }
+    }
+
+    invariant every account in accounts {
+      every done: Size {
+        account.strays.has(done)
+          == (account.records.has(done)
+            and map.placements.get(done) is some(:territory(letter))
+            and not account.territories.has(letter))
       }
     }
 
