@@ -1,4 +1,6 @@
 // Sets the learner's map beside the truth, and gives an account of what became of each bird.
+part verdict_proofs
+
 import ./birds { Bird }
 import ./grouping { Grouping, Letter }
 import ./season
@@ -14,6 +16,10 @@ pub table Verdict  | is_mistake: Bool | label: Str {
   migrant_mixed_in | true             | "mixed in"
   found            | false            | "found"
   migrant_left_out | false            | "left out"
+}
+
+claim every verdict: Verdict {
+  verdict.is_mistake == (verdict is not :found | :migrant_left_out)
 }
 
 pub data Account {
@@ -50,7 +56,22 @@ table judge(is_resident: Bool, territories: Size, has_strays: Bool, was_heard: B
   false | _ | _     | _     => :migrant_counted
 }
 
-// Says all that belongs in a bird's account, if record i was sung by bird `singers[i]`.
+// There's a true account of each bird, and no territory is left out of them. Record i was sung by
+// `flock[singers[i]]`.
+pub spec fn are_true(accounts: [Account], flock: [Bird], singers: [Size], map: Grouping) -> Bool {
+  accounts.size == flock.size
+    and singers.size == map.placements.size
+    and (every singer in singers { singer < flock.size })
+    and (every bird, account in accounts {
+      account.is_resident == flock[bird].is_resident() and account.is_true_of(bird, singers, map)
+    })
+    and every letter: Letter {
+      if map.placements.has(:territory(letter)) {
+        any account in accounts { account.territories.has(letter) }
+      }
+    }
+}
+
 pub spec fn Account.is_true_of(self, bird: Size, singers: [Size], map: Grouping) -> Bool {
   rises(@records)
     and rises(@strays)
@@ -80,17 +101,7 @@ pub fn draw_up(flock: [Bird], singers: [Size], map: Grouping) -> List<Account> {
   require singers.size == map.placements.size
   require every singer in singers { singer < flock.size }
 
-  claim result.size == flock.size
-  claim every bird, account in result {
-    account.is_resident == flock[bird].is_resident() and account.is_true_of(bird, singers, map)
-  }
-
-  // No territory is left out.
-  claim every letter: Letter {
-    if map.placements.has(:territory(letter)) {
-      any account in result { account.territories.has(letter) }
-    }
-  }
+  claim are_true(result, flock, singers, map)
 
   // Each record is traced to the bird that sang it, and to no other.
   claim every bird in 0..flock.size {
@@ -121,6 +132,9 @@ pub fn draw_up(flock: [Bird], singers: [Size], map: Grouping) -> List<Account> {
   }
 
   for at, letter in letters {
+    // Each territory adds one to the count.
+    invariant accounts.sum(account => account.surplus())
+      == at - flock.count(bird => bird.is_resident())
     invariant every bird, account in accounts {
       account.records.is_empty()
         and account.strays.is_empty()
@@ -161,6 +175,9 @@ pub fn draw_up(flock: [Bird], singers: [Size], map: Grouping) -> List<Account> {
   }
 
   for record, singer in singers {
+    // The records add nothing to it.
+    invariant accounts.sum(account => account.surplus())
+      == letters.size - flock.count(bird => bird.is_resident())
     invariant every bird, account in accounts {
       account.territories == with_territories[bird].territories
         and account.is_resident == flock[bird].is_resident()
