@@ -90,7 +90,7 @@ pub spec fn Account.is_true_of(self, bird: Size, singers: [Size], map: Grouping)
     }
 }
 
-spec fn rises(records: [Size]) -> Bool {
+pub spec fn rises(records: [Size]) -> Bool {
   every i in 0..records.size {
     every j in 0..i { records[j] < records[i] }
   }

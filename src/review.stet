@@ -2,7 +2,7 @@
 import ./accounts { Account }
 import ./birds { Song }
 import ./grouping { Answer, Grouping, Letter, Placement }
-import ./survey { Record, Stop, Survey }
+import ./survey { Record, Stop, Survey, are_times_of }
 import ./wood { Wood }
 
 pub type Review {
@@ -19,8 +19,18 @@ pub type Review {
   // The selected row of this page's trail.
   pub row: Size = 0,
 }
+  // Barriers go by the map's times and a merger's clue by the records', and those are the same.
+  claim are_times_of(@map.times, @records)
+  claim not @map.placements.has(:unplaced)
+  claim accounts.are_true(@accounts, @wood.birds, @songs.map(song => song.bird), @map)
+  claim @songs.size == @records.size
 
 pub fn Review.new(walks: Survey, answer: Answer) -> Review {
+  // It's a review of her own map and her own survey.
+  claim result.map == answer.grouping
+  claim result.records == walks.records and result.stops == walks.stops
+  claim identical((result.wood, result.songs), walks.truth(answer))
+
   (real_wood, songs) = walks.truth(answer)
   Review {
     accounts: accounts.draw_up(real_wood.birds, songs.map(song => song.bird), answer.grouping),
@@ -35,8 +45,27 @@ pub fn Review.new(walks: Survey, answer: Answer) -> Review {
 // Returns the birds that have a page, with the worst mistakes first. A migrant that was never heard
 // has none.
 pub fn Review.birds(self) -> List<Size> {
+  claim every bird in result { bird < @accounts.size }
+
+  // No mistake goes without a page.
+  claim every bird, account in @accounts {
+    if account.verdict().is_mistake { result.has(bird) }
+  }
+
   var listed = List<Size>()
   for bird, account in @accounts {
+    invariant every done in 0..bird {
+      if @accounts[done].verdict().is_mistake { listed.has(done) }
+    }
+
+    prove if not account.strays.is_empty() { account.records.has(account.strays[0]) } by {
+      prove account.strays.has(account.strays[0])
+    }
+
+    prove if not account.territories.is_empty() { not account.records.is_empty() } by {
+      prove account.territories.has(account.territories[0])
+    }
+
     if account.is_resident or not account.records.is_empty() { listed.push(bird) }
   }
 
@@ -54,12 +83,27 @@ pub fn Review.turn_page(edit self, step: i8) {
 }
 
 pub fn Review.keeper(self, letter: Letter) -> Size {
+  claim result < @accounts.size
+  claim every bird: Size { @stands_for(letter, bird) == (bird == result) }
+
   @accounts.find_where(account => account.territories.has(letter))
     else panic("each territory stands for a bird")
 }
 
+// A bird's host is a territory that has one of its records, and stands for another bird.
+pub spec fn Review.is_host(self, bird: Size, letter: Letter) -> Bool {
+  not @stands_for(letter, bird)
+    and any record, song in @songs { song.bird == bird and accounts.is_in(@map, record, letter) }
+}
+
+pub spec fn Review.stands_for(self, letter: Letter, bird: Size) -> Bool {
+  @accounts.get(bird) is some(account) and account.territories.has(letter)
+}
+
 // Returns the territories that this bird's strays are in.
 pub fn Review.hosts(self, bird: Size) -> List<Letter> {
+  claim every letter: Letter { result.has(letter) == @is_host(bird, letter) }
+
   strays = @accounts[bird].strays
   @map.letters().filter(letter => strays.any(stray => @map.placements[stray] == :territory(letter)))
 }
@@ -100,6 +144,13 @@ pub fn Review.trail(self, bird: Size) -> List<Size> {
 }
 
 pub fn Review.records_of(self, bird: Size, placement: Placement) -> List<Size> {
+  claim every record: Size {
+    result.has(record)
+      == (record < @records.size
+        and @songs[record].bird == bird
+        and @map.placements[record] == placement)
+  }
+
   @accounts[bird].records.filter(record => @map.placements[record] == placement)
 }
 
@@ -126,11 +177,15 @@ pub fn Review.barrier_records(self, bird: Size) -> List<Size> {
     result.has(record) == @is_in_barrier(bird, record)
   }
 
+  claim every record in result { record < @records.size }
+  claim accounts.rises(result)
+
   account = @accounts[bird]
   if account.verdict() is not :split { return [] }
   var members = List<Size>()
   for record, placement in @map.placements {
     invariant every member in members { member < record }
+    invariant accounts.rises(members)
     invariant every done in 0..record {
       members.has(done)
         == (@map.placements[done] is :territory(own) and account.territories.has(own))
@@ -149,6 +204,12 @@ pub fn Review.first_barrier(self, bird: Size) -> (Size, Size)? {
   }
 
   claim if result is some((one, other)) { @is_barrier(bird, one, other) }
+  claim if result is some((one, other)) {
+    every record in 0..@map.placements.size {
+      not (record < one and @is_in_barrier(bird, record))
+        and not (record < other and @is_barrier(bird, one, record))
+    }
+  }
 
   barring = @barrier_records(bird)
   first = try barring.first()
@@ -160,15 +221,51 @@ fn Review.were_heard_at_once(self, record: Size, other: Size) -> Bool {
   record != other and @map.times[record] == @map.times[other]
 }
 
-// Returns the clue that could have prevented a merger: a record of the merged bird, and one from
-// the same turn of a bird that it was taken for. She may have put either of them anywhere.
+// The clue that could have prevented a merger is a record of the merged bird, and one from the same
+// turn of a bird that it was taken for. She may have put either of them anywhere.
+pub spec fn Review.is_clue(self, bird: Size, record: Size, reply: Size) -> Bool {
+  @accounts.get(bird) is some(account)
+    and account.verdict() is :merged
+    and @songs.get(reply) is some(song)
+    and @is_duet(bird, song.bird, record, reply)
+    and any letter: Letter { @is_host(bird, letter) and @stands_for(letter, song.bird) }
+}
+
+pub spec fn Review.is_duet(self, bird: Size, other: Size, record: Size, reply: Size) -> Bool {
+  record < @records.size
+    and reply < @records.size
+    and @songs[record].bird == bird
+    and @songs[reply].bird == other
+    and @records[record].time == @records[reply].time
+}
+
 pub fn Review.missed_duet(self, bird: Size) -> (Size, Size)? {
+  claim if result is some((record, reply)) { @is_clue(bird, record, reply) }
+  claim if result is none {
+    every record in 0..@records.size {
+      every reply in 0..@records.size { not @is_clue(bird, record, reply) }
+    }
+  }
+
   if @accounts[bird].verdict() is not :merged { return none }
-  @hosts(bird).filter_map(letter => @duet(bird, @keeper(letter))).first()
+  for letter in @hosts(bird) {
+    if @duet(bird, @keeper(letter)) is some(clue) { return clue }
+  }
+
+  none
 }
 
 // Returns a record of each of two different birds from one turn, if they were ever heard at once.
 pub fn Review.duet(self, bird: Size, other: Size) -> (Size, Size)? {
+  require bird < @accounts.size, other < @accounts.size
+
+  claim if result is some((record, reply)) { @is_duet(bird, other, record, reply) }
+  claim if result is none {
+    every record in 0..@records.size {
+      every reply in 0..@records.size { not @is_duet(bird, other, record, reply) }
+    }
+  }
+
   for record in @accounts[bird].records {
     time = @records[record].time
     reply = @accounts[other].records.first_where(each => @records[each].time == time) else continue
