@@ -94,6 +94,9 @@ pub fn Grouping.rival(self, record: Size, target: Placement) -> Size? {
 pub fn Grouping.records_in(self, placement: Placement) -> List<Size> {
   claim every record, each in @placements { result.has(record) == (each == placement) }
   claim every record in result { record < @placements.size }
+  claim every i in 0..result.size {
+    every j in 0..i { result[j] < result[i] }
+  }
 
   var records = List<Size>()
   for record, each in @placements {

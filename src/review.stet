@@ -83,6 +83,9 @@ pub fn Review.turn_page(edit self, step: i8) {
 }
 
 pub fn Review.keeper(self, letter: Letter) -> Size {
+  require @map.placements.has(:territory(letter))
+
+  claim never panics
   claim result < @accounts.size
   claim every bird: Size { @stands_for(letter, bird) == (bird == result) }
 
@@ -102,7 +105,14 @@ pub spec fn Review.stands_for(self, letter: Letter, bird: Size) -> Bool {
 
 // Returns the territories that this bird's strays are in.
 pub fn Review.hosts(self, bird: Size) -> List<Letter> {
+  require bird < @accounts.size
+
+  claim never panics
+  claim every letter in result { @map.placements.has(:territory(letter)) }
   claim every letter: Letter { result.has(letter) == @is_host(bird, letter) }
+  claim every i in 0..result.size {
+    every j in 0..i { result[j] != result[i] }
+  }
 
   strays = @accounts[bird].strays
   @map.letters().filter(letter => strays.any(stray => @map.placements[stray] == :territory(letter)))
@@ -113,37 +123,115 @@ pub fn Review.hosts(self, bird: Size) -> List<Letter> {
 // records, and any other bird's that are in a barrier. Last come those that were set aside, and the
 // other half of a merger's clue if that isn't listed yet.
 pub fn Review.trail(self, bird: Size) -> List<Size> {
+  require bird < @accounts.size
+
+  claim never panics
+
   // Each record that kept a split bird's territories apart can be looked at.
   claim every record in 0..@map.placements.size {
     if @is_in_barrier(bird, record) { result.has(record) }
   }
 
-  var records = List<Size>()
-  for letter in @hosts(bird) {
-    records.append(@records_of(bird, :territory(letter)))
-    records.append(@records_of(@keeper(letter), :territory(letter)))
-  }
+  // So can each of its own records, and each of those that they were taken for. Nothing else is
+  // listed but a clue, and nothing twice.
+  claim every record: Size { result.has(record) == @is_behind(bird, record) }
+  claim has_no_repeats(result)
 
-  barring = @barrier_records(bird)
-  for at, letter in @accounts[bird].territories {
-    invariant every record, placement in @map.placements {
-      if barring.has(record)
-          and placement is :territory(done)
-          and @accounts[bird].territories[..at].has(done) {
-        records.has(record)
-      }
-    }
-
-    members = @map.records_in(:territory(letter))
-    records.append(members.filter(record => @songs[record].bird == bird or barring.has(record)))
-  }
-
-  records.append(@records_of(bird, :aside))
+  var records = @in_hosts(bird) + @in_own_territories(bird) + @records_of(bird, :aside)
   if @missed_duet(bird) is some((_, reply)) { records.push_unique(reply) }
   records
 }
 
+pub spec fn Review.is_behind(self, bird: Size, record: Size) -> Bool {
+  @songs.get(record) is some(song)
+    and (song.bird == bird
+      or @is_mistaken_for(bird, record)
+      or @is_in_barrier(bird, record)
+      or (bird < @accounts.size and @missed_duet(bird) is some((_, reply)) and reply == record))
+}
+
+// The record is in one of this bird's hosts, and was sung by the bird that the host stands for.
+pub spec fn Review.is_mistaken_for(self, bird: Size, record: Size) -> Bool {
+  @songs.get(record) is some(song)
+    and @map.placements.get(record) is some(:territory(letter))
+    and @is_host(bird, letter)
+    and @stands_for(letter, song.bird)
+}
+
+pub spec fn has_no_repeats(records: [Size]) -> Bool {
+  every i in 0..records.size {
+    every j in 0..i { records[j] != records[i] }
+  }
+}
+
+fn Review.in_hosts(self, bird: Size) -> List<Size> {
+  require bird < @accounts.size
+
+  claim has_no_repeats(result)
+  claim every record: Size {
+    result.has(record)
+      == (@map.placements.get(record) is some(:territory(letter))
+        and @is_host(bird, letter)
+        and (@songs[record].bird == bird or @stands_for(letter, @songs[record].bird)))
+  }
+
+  var records = List<Size>()
+  hosts = @hosts(bird)
+  for at, letter in hosts {
+    invariant has_no_repeats(records)
+    invariant every record: Size {
+      records.has(record)
+        == (@map.placements.get(record) is some(:territory(done))
+          and hosts[..at].has(done)
+          and (@songs[record].bird == bird or @stands_for(done, @songs[record].bird)))
+    }
+
+    prove not hosts[..at].has(letter)
+    prove @is_host(bird, letter)
+    records.append(@records_of(bird, :territory(letter)))
+    prove has_no_repeats(records)
+    records.append(@records_of(@keeper(letter), :territory(letter)))
+  }
+
+  records
+}
+
+fn Review.in_own_territories(self, bird: Size) -> List<Size> {
+  require bird < @accounts.size
+
+  claim has_no_repeats(result)
+  claim every record: Size {
+    result.has(record)
+      == (@map.placements.get(record) is some(:territory(letter))
+        and @stands_for(letter, bird)
+        and (@songs[record].bird == bird or @is_in_barrier(bird, record)))
+  }
+
+  var records = List<Size>()
+  barring = @barrier_records(bird)
+  own = @accounts[bird].territories
+  for at, letter in own {
+    invariant has_no_repeats(records)
+    invariant every record: Size {
+      records.has(record)
+        == (@map.placements.get(record) is some(:territory(done))
+          and own[..at].has(done)
+          and (@songs[record].bird == bird or barring.has(record)))
+    }
+
+    prove not own[..at].has(letter)
+    members = @map.records_in(:territory(letter))
+    records.append(members.filter(record => @songs[record].bird == bird or barring.has(record)))
+  }
+
+  records
+}
+
 pub fn Review.records_of(self, bird: Size, placement: Placement) -> List<Size> {
+  require bird < @accounts.size
+
+  claim never panics
+  claim has_no_repeats(result)
   claim every record: Size {
     result.has(record)
       == (record < @records.size
@@ -240,6 +328,9 @@ pub spec fn Review.is_duet(self, bird: Size, other: Size, record: Size, reply: S
 }
 
 pub fn Review.missed_duet(self, bird: Size) -> (Size, Size)? {
+  require bird < @accounts.size
+
+  claim never panics
   claim if result is some((record, reply)) { @is_clue(bird, record, reply) }
   claim if result is none {
     every record in 0..@records.size {
