@@ -18,7 +18,20 @@ pub data App {
   shows_close_pairs: Bool = false,
 }
 
-pub fn App.new(number: WoodNumber) -> App { App { number, survey: Survey.new(number) } }
+// What she sorts, and what's then reviewed, are the records of her own walks.
+pub spec fn App.is_in_step(self) -> Bool {
+  match @phase {
+    :walking => true
+    :sorting(work) => work.records == @survey.records
+    :reviewing(marked) => marked.records == @survey.records
+  }
+}
+
+pub fn App.new(number: WoodNumber) -> App {
+  claim result.phase is :walking
+
+  App { number, survey: Survey.new(number) }
+}
 
 // Any number will do for a wood, but a short one is easier to pass on to a friend.
 pub fn random_wood_number() -> WoodNumber { u32(1 + Random.below(9999)) }
@@ -37,6 +50,15 @@ pub fn App.try_end_morning(edit self) {
 }
 
 pub fn App.end_morning(edit self) {
+  claim @survey.records == (old @survey).records
+  claim if (old @survey).is_last_morning() {
+    @phase is :sorting(work)
+      and work.records == @survey.records
+      and every placement in work.grouping.placements { placement is :unplaced }
+  } else {
+    identical(@phase, old @phase)
+  }
+
   if @survey.is_last_morning() {
     @phase = :sorting(Desk.new(@survey.records))
   } else {
@@ -45,6 +67,16 @@ pub fn App.end_morning(edit self) {
 }
 
 pub fn App.hand_in(edit self) {
+  // The review opens exactly when each record has been placed, and is of the map on the desk.
+  claim match old @phase {
+    :sorting(work) if work.grouping.placements.has(:unplaced) => @phase is :sorting(_)
+    :sorting(work) => @phase is :reviewing(marked) and marked.map == work.grouping
+    else => identical(@phase, old @phase)
+  }
+
+  claim if (old self).is_in_step() { @is_in_step() }
+  claim identical(@survey, old @survey)
+
   if edit @phase is :sorting(work) and work.hand_in() is some(answer) {
     @phase = :reviewing(Review.new(@survey, answer))
   }

@@ -9,6 +9,9 @@ import ./walk_view
 
 // This runs again after every key, so the state only changes inside a handler.
 pub fn show(edit state: App) {
+  // No key parts the desk or the review from the survey.
+  claim if (old state).is_in_step() { state.is_in_step() }
+
   ui.with_size((columns, rows) => {
     if columns >= layout.columns and rows >= layout.rows { return screen(edit state) }
 
