@@ -1,5 +1,5 @@
 // Woods, walks and maps that several modules' tests use.
-import random
+import random { Rng }
 import ./birds { Bird }
 import ./grid { Square }
 import ./grouping { Grouping, Placement }
@@ -65,9 +65,38 @@ pub fn review_of(walks: Survey, choose: fn(Size, Size) -> Placement) -> Review {
 // Reviews a random map, which may be anything from nearly true to wholly muddled.
 pub fn random_review(seed: u32) -> Review {
   var rng = random.new(seed)
+  random_map(full_survey(seed), edit rng)
+}
+
+// The same after random walks, which may hear few birds or none, or the same ones again and again.
+pub fn random_game(seed: u32) -> Review {
+  var rng = random.new(seed)
+  walks = random_survey(seed, edit rng)
+  random_map(walks, edit rng)
+}
+
+pub fn random_survey(seed: u32, edit rng: Rng) -> Survey {
+  (most_stops, roaming) = (rng.between(0, 12), rng.float())
+  var walks = Survey.new(seed)
+  loop {
+    var goal = walks.walker
+    for _ in 0..rng.between(0, most_stops) {
+      if rng.chance(roaming) {
+        goal = Square { x: rng.below(grid.columns), y: rng.below(grid.rows) }
+      }
+
+      visit(edit walks, goal)
+    }
+
+    if walks.is_last_morning() { return walks }
+    walks.next_morning()
+  }
+}
+
+fn random_map(walks: Survey, edit rng: Rng) -> Review {
   (aside_chance, slip_chance) = (rng.float().powi(2), rng.float().powi(2))
   letters = rng.between(2, grouping.letter_count)
-  review_of(full_survey(seed), (_, bird) => {
+  review_of(walks, (_, bird) => {
     if rng.chance(aside_chance) { return Placement.aside }
     :territory(if rng.chance(slip_chance) { rng.below(letters) } else { bird % letters })
   })
