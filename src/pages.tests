@@ -3,7 +3,7 @@ import extra/term_ui as ui
 import extra/tui
 import ./app { App }
 import ./explain { bird_name }
-import ./fixtures { random_review, refused_pairs }
+import ./fixtures { random_game, random_review, refused_pairs }
 import ./grid { Square }
 import ./grouping
 import ./player { Player, down, right }
@@ -192,5 +192,33 @@ test "each record that a page names can be selected, in its list and on its map"
       expect ui.highlighted_text(frame).contains("#{record + 1} ")
       expect is_highlighted(frame, marked.records[record].plotted)
     }
+  }
+}
+
+test "each page shows its words whole, and a row for each record behind it" (seed: u32) {
+  set_time_limit(120s)
+  marked = random_game(seed)
+  var learner = Player.of(App { ..App.new(seed), phase: :reviewing(marked) })
+  overview = learner.press("")
+  expect words(edit learner).starts_with(explain.summary(marked))
+  for bird in marked.birds() {
+    (name, account) = (bird_name(marked, bird), marked.accounts[bird])
+    extra = account.territories.size - if account.is_resident { 1 } else { 0 }
+    change = if extra > 0 { "+{extra}" } else if extra < 0 { "{extra}" } else { "" }
+    expect overview.contains(
+      "{name.pad_end(10)}{account.verdict().label.pad_end(10)}{change.pad_start(3)}"
+    )
+
+    expect learner.press(right).lines()[1].contains("{name}: {account.verdict().label}")
+    expect words(edit learner) == explain.verdict(marked, bird)
+    expect rows(edit learner) == marked.trail(bird).map(record => {
+      sign = if marked.map.placements[record] is :territory(letter) {
+        grouping.letter_name(letter)
+      } else {
+        'x'
+      }
+
+      "{sign}{marked.records[record].time.morning} #{record + 1} {bird_name(marked, marked.songs[record].bird)}"
+    })
   }
 }
