@@ -62,3 +62,29 @@ test "songs heard at once are numbered by where they're plotted, and not by who 
 
   expect pairs >= 3
 }
+
+// Says whether there's a record on each square that this one's song could have been plotted on.
+fn Survey.had_no_room(self, index: Size) -> Bool {
+  perch = @songs[index].perch
+  reach = if perch.distance_squared(@records[index].heard_from) <= 25 { 2 } else { 5 }
+  expect @records[index].plotted.distance_squared(perch) <= reach
+  grid.all_squares().all(square => {
+    square.distance_squared(perch) > reach or @records.any(record => record.plotted == square)
+  })
+}
+
+test "even songs that are heard at once share a square only when there's no room" (
+  perch_columns: [grid.Column; 4],
+) {
+  var survey = survey_of_row(perch_columns.map(x => x % 8))
+  while survey.has_time() {
+    survey.listen()
+    full = List.filled_by(survey.records.size, index => survey.had_no_room(index))
+    for i, record in survey.records {
+      for j in 0..i {
+        if survey.records[j].plotted != record.plotted { continue }
+        expect full[i] or (full[j] and survey.records[j].time == record.time)
+      }
+    }
+  }
+}
