@@ -80,6 +80,11 @@ test "a migrant whose song is in a barrier isn't called harmless" {
       + "Its song #2 kept apart the territories of Wren 1, which you split."
 }
 
+test "a migrant in several barriers names the first bird that it kept apart, and its first song" {
+  (said, _) = page_in_wood_36(each("ababbxxbx", "abcdbdxxx"), "Migrant 1: mixed in")
+  expect said.ends_with("Its song #2 kept apart the territories of Wren 1, which you split.")
+}
+
 test "a neighbor's stray can be in a barrier" {
   (said, listed) = page_in_wood_36("bxcxabxbx", "Wren 1: split")
   expect said.ends_with("A and B. #5 in A and #6 in B were heard at once, but #6 was Wren 5.")
@@ -221,4 +226,53 @@ test "each page shows its words whole, and a row for each record behind it" (see
       "{sign}{marked.records[record].time.morning} #{record + 1} {bird_name(marked, marked.songs[record].bird)}"
     })
   }
+}
+
+fn cells_at(lines: [Str], square: Square) -> (Char, Char) {
+  cells = lines[2 + square.y].char_list()
+  (cells[1 + 2 * square.x], cells[2 + 2 * square.x])
+}
+
+test "a page's map has just its list's records, and points out the selected one" (
+  seed: u32,
+  row: u8,
+) {
+  set_time_limit(120s)
+  var marked = random_game(seed), learner = Player.of(App.new(seed))
+  signs = "①②③④⑤⑥⑦⑧".char_list()
+  for bird in marked.birds() {
+    marked.turn_page(1)
+    trail = marked.trail(bird)
+    if trail.is_empty() { continue }
+    marked.row = row % trail.size
+    learner.state.phase = :reviewing(marked)
+    screen = learner.press("")
+    lines = screen.lines()
+
+    (record, song) = (marked.records[trail[marked.row]], marked.songs[trail[marked.row]])
+    expect lines[22].contains(
+      "#{trail[marked.row] + 1}, morning {record.time.morning} at {record.time.clock()}:"
+    )
+    expect cells_at(lines, song.perch).0 == '◆'
+    expect cells_at(lines, record.heard_from).0 == '@' or record.heard_from == song.perch
+
+    // A record's second cell is its morning. Only a real territory's number may cover that.
+    for square in grid.all_squares() {
+      (first, second) = cells_at(lines, square)
+      here = trail.map(each => marked.records[each]).filter(each => each.plotted == square)
+      if here.is_empty() {
+        expect not second.is_digit()
+      } else if not signs.has(first) {
+        expect here.any(each => "{each.time.morning}" == "{second}")
+      }
+    }
+  }
+}
+
+test "a merger's map has the real territories of both birds" {
+  var learner = desk_in_wood_36("axcxbxxcx")
+  _ = learner.press("\r")
+  turn_to(edit learner, "Wren 5: merged")
+  screen = learner.press("")
+  expect screen.contains("①") and screen.contains("⑤") and not screen.contains("②")
 }

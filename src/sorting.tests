@@ -67,7 +67,10 @@ test "the keys move just the records that they should" (seed: u32, length: u8) {
       }
     }
 
-    expect desk_of(learner).grouping.placements == maps[maps.size - 1]
+    placements = maps[maps.size - 1]
+    expect desk_of(learner).grouping.placements == placements
+    count = Set.of(placements.filter(placement => placement is :territory(_))).size
+    expect learner.press("").contains("Your count: {count} ")
   }
 
   is_finished = not maps[maps.size - 1].has(:unplaced)
