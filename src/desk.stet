@@ -77,6 +77,8 @@ pub fn Desk.toggle_moving_territory(edit self) {
 
 // After a record is placed for the first time, the nearest one that's still unplaced is selected.
 pub fn Desk.place(edit self, target: Placement) {
+  claim never panics
+
   // A move is made in full, unless it would join two records that were heard at once. Then nothing
   // moves, and the refusal names two such records.
   claim if (old self).would_join_rivals(target) {
@@ -145,6 +147,7 @@ spec fn Desk.would_join_rivals(self, target: Placement) -> Bool {
 }
 
 pub fn Desk.undo(edit self) {
+  claim never panics
   claim @grouping == ((old @history).last()?.grouping else old @grouping)
   claim @history == (old @history).first_items(max((old @history).size - 1, 0))
 
@@ -155,6 +158,7 @@ pub fn Desk.undo(edit self) {
 
 // If the map isn't finished, this selects a record that still needs a place.
 pub fn Desk.hand_in(edit self) -> Answer? {
+  claim never panics
   claim (result is none) == @grouping.placements.has(:unplaced)
   claim if result is some(answer) { answer.grouping == @grouping }
 

@@ -26,6 +26,10 @@ pub type Review {
   claim @songs.size == @records.size
 
 pub fn Review.new(walks: Survey, answer: Answer) -> Review {
+  require answer.grouping.times == walks.records.map(record => record.time)
+
+  claim never panics
+
   // It's a review of her own map and her own survey.
   claim result.map == answer.grouping
   claim result.records == walks.records and result.stops == walks.stops
