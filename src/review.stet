@@ -62,9 +62,7 @@ pub fn Review.birds(self) -> List<Size> {
       if @accounts[done].verdict().is_mistake { listed.has(done) }
     }
 
-    prove if not account.strays.is_empty() { account.records.has(account.strays[0]) } by {
-      prove account.strays.has(account.strays[0])
-    }
+    prove if not account.strays.is_empty() { account.records.has(account.strays[0]) }
 
     prove if not account.territories.is_empty() { not account.records.is_empty() } by {
       prove account.territories.has(account.territories[0])
@@ -193,7 +191,6 @@ fn Review.in_hosts(self, bird: Size) -> List<Size> {
     prove not hosts[..at].has(letter)
     prove @is_host(bird, letter)
     records.append(@records_of(bird, :territory(letter)))
-    prove has_no_repeats(records)
     records.append(@records_of(@keeper(letter), :territory(letter)))
   }
 

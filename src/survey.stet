@@ -226,10 +226,7 @@ fn plot(heard: [Song], listener: Square, records: [Record], edit rng: Rng) -> Li
 // So even two that are plotted on one square are put in order by place, and not left as they came.
 fn in_reading_order(plots: [Plot]) -> List<Plot> {
   claim is_permutation(result, plots)
-  claim result.all_distinct(each => each.song.bird)
-      == plots.all_distinct(each => each.song.bird) by {
-    permutation_distinct(result, plots, each => each.song.bird)
-  }
+  claim result.all_distinct(each => each.song.bird) == plots.all_distinct(each => each.song.bird)
 
   claim every i in 0..result.size {
     every j in 0..i { not reads_before(result[i].square, result[j].square) }

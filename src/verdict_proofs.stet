@@ -40,14 +40,7 @@ pub proof fn verdict_is_earned(account: Account, bird: Size, singers: [Size], ma
   }
 
   prove is_counted_twice == (account.territories.size >= 2) by {
-    if account.territories.size >= 2 {
-      prove account.territories.has(account.territories[0])
-      prove account.territories.has(account.territories[1])
-    }
-  }
-
-  prove singers.has(bird) == (account.records.size >= 1) by {
-    if account.records.size >= 1 { prove account.records.has(account.records[0]) }
+    if account.territories.size >= 2 { prove account.territories.has(account.territories[1]) }
   }
 
   prove is_taken_for_another == (account.strays.size >= 1) by {
@@ -120,7 +113,4 @@ pub proof fn true_map_is_cleared(
   }
 
   verdict_is_earned(accounts[bird], bird, singers, map)
-  prove every letter: Letter {
-    is_heard_in(singers, map, letter, bird) == stands_for(singers, map, letter, bird)
-  }
 }
