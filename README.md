@@ -32,28 +32,62 @@ It needs a terminal of at least 80 by 24 that shows Unicode, and looks best with
 On the map, `♪3` is a song from morning 3. It becomes `A3` in territory A, or `x3` if it's set aside.
 
 ## What's proved
+**The walks**
 - No bird has two records on one turn, and a migrant has records from one morning only.
+- Each stop is a turn of its own. It adds one record for each song of that turn within 140 m, and no
+  others. Nothing else in a survey adds a record, and nothing drops or changes one.
 - Each record is plotted within 45 m of the perch that it was sung from.
-- Two records from one turn are never in one territory. A move is refused only if it would break
-  that rule, and then it changes nothing. A map that keeps different birds apart never breaks it.
-- A map can be handed in exactly when each record is in one territory or has been set aside.
-- The review gives each record to the bird that sang it. If one bird's records are in two
-  territories, or two birds' are in one, then at least one of those birds is marked as a mistake.
-  The birds' surpluses and shortfalls add up to the error in your count.
-- If two of a split bird's territories hold records that were heard at once, the review finds such a
-  pair, and otherwise it finds none. The list for that bird's page has both records of every such pair.
+- A stop's records are numbered by where they're plotted, from north to south and then west to east.
+
+This stops at the birds. That they sing at all, and how often, is only tested.
+
+**The desk**
+- The desk and the review have the records of your own survey, whatever keys you press.
+- Two records from one turn are never in one territory, even after an undo. A move is refused only
+  if it would break that rule. Then nothing moves, and the refusal holds two such records. A map that
+  keeps different birds apart never breaks it.
+- Records start out unplaced. A move changes just the selected record, or just its territory, and
+  undoing brings back the map before the last change. The desk moves a record in no other way.
+- A map can be handed in exactly when each record is in one territory or has been set aside, and
+  that's the map that's reviewed.
+
+This stops at the keys. Which move a key makes, and which record it selects, are only tested.
+
+**The review**
+- Each record goes to the bird that sang it. A territory stands for the bird heard in it on the most
+  mornings, then the most often, and then for the one that the wood lists first.
+- Each kind of verdict is given in exactly its own case, as src/verdict_proofs.stet sets out. A bird
+  is called split only if it has records in two territories, and merged only if it shares one. A
+  true map is charged with neither, and each resident on it is found.
+- If one bird's records are in two territories, or two birds' are in one, then at least one of those
+  birds is marked as a mistake. Each such bird is among those that get a page. The birds' surpluses
+  and shortfalls add up to the error in your count.
+- If two of a split bird's territories hold records that were heard at once, the review finds the
+  lowest such pair, and otherwise it finds none. It finds a merger's clue exactly when the merged
+  bird was heard at once with one that it was taken for.
+- A page's list has the bird's own records, those that they were taken for, and both records of its
+  clue and of every pair that kept its territories apart. It has each once, and no others.
+
+This stops at what the review finds. Putting that into words and on the screen is only tested.
+
+Placing, undoing, drawing up the review of a survey's own map and making a page's list can't panic.
+The other proofs are about calls that return.
 
 ## What's only tested
-- The screens and keys, and the code that passes the survey's records and songs to the sorting and
-  the review.
-- That birds do sing and are heard within earshot, and that the woods make a fair lesson.
-- Which kind of mistake each verdict names, and that a true map is charged with no split or merger.
-- The words that explain a verdict, and the rest of each page's list. On random maps, "They never sang
-  at once" and "The count is unharmed" are checked against the moves that the desk refuses, and
-  each record that a page names is selected in its list and on its map.
+- Every sentence of the review's summary and verdicts. After random walks and on random maps, each is
+  compared with a slow model that knows just the wood, the stops, the songs and the map. "They never
+  sang at once" and "The count is unharmed" are also checked against the moves that the desk refuses.
+- That the arrows reach each page and each record in its list, that the words fit at 80 by 24, that
+  the page's map has those records, and that each record that a page names can be selected.
+- The desk's keys, against a plain list of placements, and the other screens and keys.
+- That the woods have the right numbers of birds, list the residents first and make a fair lesson.
+- That a near song is plotted more exactly, and that records share a square only for lack of room.
 
-The build lets only the review ask who sang each record. That it asks with a finished map of those
-same records is checked at run time.
+## What's checked in other ways
+The build keeps the secret of who sang. Only the review may ask the survey for it, only the app may
+open a review, and only the survey may invent a wood or make its birds sing. That the review asks
+with a finished map of those same records is also checked at run time. There's no proof that what you
+see before then gives no hint, apart from the one on how records are numbered.
 
 ## Where things are
 | In src/ | What it has |
@@ -61,6 +95,6 @@ same records is checked at run time.
 | grid, season, scenery, birds, wood | The invented world |
 | survey | The walks and their records |
 | grouping, desk | Sorting records into territories |
-| accounts, review, explain | Comparing the map with the truth |
+| accounts, verdict_proofs, review, explain | Comparing the map with the truth |
 | app, main | The state of the program, and starting it |
 | view, walk_view, desk_view, review_view, dialogs, layout, chart | The screens |

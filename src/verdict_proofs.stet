@@ -1,7 +1,8 @@
 // What each verdict says about the learner's map. Record i was sung by bird `singers[i]`.
 part of accounts
 
-// Each kind of verdict is given in just the cases that NOTES.md describes.
+// Each kind of verdict is given in just its own case. NOTES.md defines a split, a merger and a
+// stray.
 pub proof fn verdict_is_earned(account: Account, bird: Size, singers: [Size], map: Grouping) {
   require singers.size == map.placements.size, account.is_true_of(bird, singers, map)
 
