@@ -60,7 +60,7 @@ This stops at the keys. Which move a key makes, and which record it selects, are
   is called split only if it has records in two territories, and merged only if it shares one. A
   true map is charged with neither, and each resident on it is found.
 - If one bird's records are in two territories, or two birds' are in one, then at least one of those
-  birds is marked as a mistake. Each such bird is among those that get a page. The birds' surpluses
+  birds is marked as a mistake. No mistaken bird is left out of the pages. The birds' surpluses
   and shortfalls add up to the error in your count.
 - If two of a split bird's territories hold records that were heard at once, the review finds the
   lowest such pair, and otherwise it finds none. It finds a merger's clue exactly when the merged
