@@ -74,3 +74,18 @@ test "an unfinished map isn't handed in, and a record that needs a place is sele
   screen = learner.press("aa" + left + "\r")
   expect screen.contains("Not yet: 1 record still to put") and screen.contains("Record #2")
 }
+
+test "all six songs that were heard with a record are named, with their territories" {
+  // In wood 27, the last stop of these walks hears seven birds, as records #178 to #184.
+  var learner = Player.of(App.new(27))
+  for morning in 1..=season.mornings {
+    walk = if morning % 2 == 1 { right.repeat(7) } else { left.repeat(18) }
+    _ = learner.press(walk + " ".repeat(11) + "\r")
+  }
+
+  // Setting them all aside leaves #183 selected.
+  _ = learner.press("x".repeat(184) + "\x1b[Z".repeat(5))
+  lines = learner.press("a\tb\tc\td\te\tf\tg").lines()
+  expect lines[19].contains("Record #184")
+  expect lines[20].trim() == "At once: #178A, #179B, #180C, #181D, #182E, #183F."
+}
