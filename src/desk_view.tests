@@ -1,3 +1,4 @@
+import random
 import ./app { App }
 import ./grid { Square }
 import ./player { Player, left, right }
@@ -88,4 +89,64 @@ test "all six songs that were heard with a record are named, with their territor
   lines = learner.press("a\tb\tc\td\te\tf\tg").lines()
   expect lines[19].contains("Record #184")
   expect lines[20].trim() == "At once: #178A, #179B, #180C, #181D, #182E, #183F."
+}
+
+// A wood has up to eight residents and three migrants, and a morning has room for twelve stops.
+const most_birds = 11
+const most_stops = 12 * season.mornings
+
+// Each stop hears the whole crowd, and all of its songs are plotted on one far square.
+fn crowded_desk(crowd: Size, stops: Size) -> Desk {
+  Desk.new(List.filled_by(crowd * stops, index => {
+    stop = index / crowd
+    Record {
+      time: Time { morning: 1 + stop / 12, minute: 10 * (stop % 12) },
+      heard_from: Square { x: 5, y: 4 },
+      plotted: Square { x: 12, y: 4 },
+    }
+  }))
+}
+
+// Reads each record's number and territory from a line, however it's worded, as in ["1A", "2"].
+fn records_named_in(line: Str) -> List<Text> {
+  line.split('#').list()[1..].map(name => {
+    name.char_list().filter(c => c is '0'..='9' | 'A'..='P').map(c => "{c}").join("")
+  })
+}
+
+test "the desk cuts off nothing and names each rival, however many birds sang at once" (seed: u32) {
+  set_time_limit(120s)
+  var rng = random.new(seed)
+  (crowd, stops) = (each(1..=most_birds), rng.between(1, most_stops))
+  var work = crowded_desk(crowd, stops)
+
+  // The last stop's records have the longest numbers.
+  (last_stop, placing_chance) = (crowd * (stops - 1), rng.between(0, 2))
+  for record in last_stop..work.records.size {
+    while work.selected != record { work.select_in_order(-1) }
+    if rng.below(2) < placing_chance { work.place(:territory(record - last_stop)) }
+  }
+
+  while work.selected != last_stop { work.select_in_order(-1) }
+  var learner = Player.of(App { ..App.new(1), phase: :sorting(work) })
+  for key in ["", "w", "b", "\t", "x", "\r"] {
+    screen = learner.press(key)
+    expect not screen.contains("…")
+
+    :sorting(now) = learner.state.phase else return
+    selected = now.selected else panic("there are records")
+    var expected = List<Text>()
+    for index, record in now.records {
+      if index == selected or record.time != now.records[selected].time { continue }
+      letter = if now.grouping.placements[index] is :territory(at) {
+        "{letter_name(at)}"
+      } else {
+        ""
+      }
+
+      expected.push("{index + 1}{letter}")
+    }
+
+    expect records_named_in(screen.lines()[20]) == expected
+  }
 }
