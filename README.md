@@ -30,6 +30,7 @@ It needs a terminal of at least 80 by 24 that shows Unicode, and looks best with
 | Always | ?, q | Show the instructions, or quit |
 
 On the map, `♪3` is a song from morning 3. It becomes `A3` in territory A, or `x3` if it's set aside.
+Below the map, `#12 in A` is record 12 in territory A, and a long list shortens that to `#12A`.
 
 ## What's proved
 **The walks**
@@ -80,6 +81,7 @@ The other proofs are about calls that return.
 - That the arrows reach each page and each record in its list, that the words fit at 80 by 24, that
   the page's map has those records, and that each record that a page names can be selected.
 - The desk's keys, against a plain list of placements, and the other screens and keys.
+- That the desk names each song heard with the selected one, even if all of a wood's birds sang.
 - That the woods have the right numbers of birds, list the residents first and make a fair lesson.
 - That a near song is plotted more exactly, and that records share a square only for lack of room.
 

@@ -131,11 +131,7 @@ fn notes(work: Desk) {
   sharing = work.records.count(other => other.plotted == record.plotted) - 1
   hidden = if sharing > 0 { " It hides {sharing} more." } else { "" }
   ui.label("{layout.describe(selected, record)}.{hidden}", style: bold)
-
-  names = rivals(work, selected).map(rival => name_with_territory(work.grouping, rival))
-  ui.label(
-    if names.is_empty() { "It sang alone." } else { "Heard at once with {names.join(", ")}." }
-  )
+  ui.label(rivals_text(work, selected))
 
   if work.refusal is some(refusal) {
     ui.label(refusal_text(work, refusal), style: layout.warning)
@@ -144,6 +140,22 @@ fn notes(work: Desk) {
   } else {
     ui.label(progress(work), style: muted)
   }
+}
+
+// This has one row, so a crowded stop gets shorter wording, which has room for all of a wood's
+// birds.
+fn rivals_text(work: Desk, selected: Size) -> Text {
+  others = rivals(work, selected)
+  if others.is_empty() { return "It sang alone." }
+  names = others.map(rival => name_with_territory(work.grouping, rival))
+  in_full = "Heard at once with {names.join(", ")}."
+  if in_full.size <= layout.notes_width { return in_full }
+  "At once: {others.map(rival => short_name(work, rival)).join(", ")}."
+}
+
+fn short_name(work: Desk, index: Size) -> Text {
+  :territory(letter) = work.grouping.placements[index] else return record_name(index)
+  "{record_name(index)}{letter_name(letter)}"
 }
 
 fn refusal_text(work: Desk, refusal: Refusal) -> Text {

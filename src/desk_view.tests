@@ -129,11 +129,13 @@ test "the desk cuts off nothing and names each rival, however many birds sang at
 
   while work.selected != last_stop { work.select_in_order(-1) }
   var learner = Player.of(App { ..App.new(1), phase: :sorting(work) })
-  for key in ["", "w", "b", "\t", "x", "\r"] {
+
+  // These records aren't the survey's, so one is unplaced before Enter to stay at the desk.
+  for key in ["", "w", "b", "\t", "x", "\x7f", "\r"] {
     screen = learner.press(key)
     expect not screen.contains("…")
 
-    :sorting(now) = learner.state.phase else return
+    :sorting(now) = learner.state.phase else panic("the map is unfinished")
     selected = now.selected else panic("there are records")
     var expected = List<Text>()
     for index, record in now.records {

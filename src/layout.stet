@@ -11,6 +11,9 @@ import ./survey { Heading, Record }
 pub const columns = 80
 pub const rows = 24
 
+const notes_margin = 1
+pub const notes_width = columns - 2 * notes_margin
+
 pub const bold = Style { bold: true }
 pub const muted = Style { dim: true }
 pub const walker_style = Style { color: :numbered(51), bold: true }
@@ -43,7 +46,7 @@ pub fn map_and_panel(title: Str, map: Chart, panel_title: Str, children: fn()) {
 }
 
 pub fn notes(children: fn()) {
-  ui.column(width: :fixed(columns), height: :fill, padding: (1, 0), children: children)
+  ui.column(width: :fixed(columns), height: :fill, padding: (notes_margin, 0), children: children)
 }
 
 // Each pair is a key and what it does.
