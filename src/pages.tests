@@ -276,3 +276,12 @@ test "a merger's map has the real territories of both birds" {
   screen = learner.press("")
   expect screen.contains("①") and screen.contains("⑤") and not screen.contains("②")
 }
+
+test "a page doesn't point to a missing @ when the bird sang from where she stood" {
+  // In wood 131, Wren 4 sings from the west gate at the first stop.
+  var learner = Player.of(App.new(131))
+  _ = learner.press(" " + "\ry".repeat(5) + "x\r")
+  lines = learner.press(right).lines()
+  expect cells_at(lines, Square { x: 0, y: 8 }).0 == '◆'
+  expect lines[22].trim() == "#1, morning 1 at 5:00: you stood at ◆, right where the bird sang."
+}
