@@ -3,7 +3,7 @@ import extra/term_ui as ui
 import extra/tui
 import ./app { App }
 import ./explain { bird_name }
-import ./fixtures { random_game, random_review, refused_pairs }
+import ./fixtures { random_game, random_review, refused_pairs, review_of, survey_of_row }
 import ./grid { Square }
 import ./grouping
 import ./player { Player, down, right }
@@ -233,6 +233,45 @@ fn cells_at(lines: [Str], square: Square) -> (Char, Char) {
   (cells[1 + 2 * square.x], cells[2 + 2 * square.x])
 }
 
+// Whichever mark the caption gives for her stop or for the perch is on the map, at that place.
+fn expect_pointed_out(lines: [Str], marked: Review, index: Size) {
+  (record, perch, caption) = (marked.records[index], marked.songs[index].perch, lines[22])
+  expect caption.contains("#{index + 1}, morning {record.time.morning} at {record.time.clock()}:")
+  expect caption.contains("you stood at {cells_at(lines, record.heard_from).0},")
+  expect cells_at(lines, perch).0 == '◆'
+  if record.heard_from == perch {
+    expect caption.contains("right where the bird sang")
+  } else {
+    expect caption.contains("you stood at @, and the bird sang from ◆")
+  }
+}
+
+// Drawn games seldom have these on one square. Here the plots fill all the squares around the
+// perch.
+test "a caption is true to its map, however the stop, the perch and the plot overlap" {
+  var walks = survey_of_row([1])
+  steps = each(0..=2)
+  for _ in 0..2 {
+    for _ in 0..steps { walks.step(:east) }
+    while walks.has_time() { walks.listen() }
+
+    // Every other morning starts at the west gate.
+    walks.next_morning()
+    walks.next_morning()
+  }
+
+  var marked = review_of(walks, (_, _) => :aside), learner = Player.of(App.new(1))
+  expect Set.of(marked.records.map(record => record.plotted)).size == 9
+  marked.turn_page(1)
+  for row, record in marked.trail(0) {
+    marked.row = row
+    learner.state.phase = :reviewing(marked)
+    frame = learner.frame()
+    expect_pointed_out(frame.text().lines(), marked, record)
+    expect is_highlighted(frame, marked.records[record].plotted)
+  }
+}
+
 test "a page's map has just its list's records, and points out the selected one" (
   seed: u32,
   row: u8,
@@ -249,12 +288,7 @@ test "a page's map has just its list's records, and points out the selected one"
     screen = learner.press("")
     lines = screen.lines()
 
-    (record, song) = (marked.records[trail[marked.row]], marked.songs[trail[marked.row]])
-    expect lines[22].contains(
-      "#{trail[marked.row] + 1}, morning {record.time.morning} at {record.time.clock()}:"
-    )
-    expect cells_at(lines, song.perch).0 == '◆'
-    expect cells_at(lines, record.heard_from).0 == '@' or record.heard_from == song.perch
+    expect_pointed_out(lines, marked, trail[marked.row])
 
     // A record's second cell is its morning. Only a real territory's number may cover that.
     for square in grid.all_squares() {
