@@ -80,6 +80,7 @@ The other proofs are about calls that return.
   sang at once" and "The count is unharmed" are also checked against the moves that the desk refuses.
 - That the arrows reach each page and each record in its list, that the words fit at 80 by 24, that
   the page's map has those records, and that each record that a page names can be selected.
+- That the map marks where you stood and where the bird sang, as the line below it says.
 - The desk's keys, against a plain list of placements, and the other screens and keys.
 - That the desk names each song heard with the selected one, even if all of a wood's birds sang.
 - That the woods have the right numbers of birds, list the residents first and make a fair lesson.

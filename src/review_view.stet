@@ -80,14 +80,20 @@ fn bird_page(edit marked: Review, bird: Size) {
   layout.notes(() => {
     ui.text(explain.verdict(marked, bird))
     ui.spacer()
-    if selected is some(record) {
-      time = marked.records[record].time
-      ui.label(
-        "{record_name(record)}, morning {time.morning} at {time.clock()}: you stood at @, and the bird sang from ◆.",
-        style: muted,
-      )
-    }
+    if selected is some(record) { ui.label(caption(marked, record), style: muted) }
   })
+}
+
+// Explains the marks of `point_out`, where ◆ covers @ if they're on one square.
+fn caption(marked: Review, index: Size) -> Text {
+  record = marked.records[index]
+  places = if record.heard_from == marked.songs[index].perch {
+    "you stood at ◆, right where the bird sang"
+  } else {
+    "you stood at @, and the bird sang from ◆"
+  }
+
+  "{record_name(index)}, morning {record.time.morning} at {record.time.clock()}: {places}."
 }
 
 fn trail_row(marked: Review, record: Size) {
