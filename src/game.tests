@@ -57,6 +57,32 @@ test "no keys break a walk or the desk" (seed: u32, starts_at_desk: Bool, choice
   }
 }
 
+// The claims are about one survey and one desk, so they'd allow a key that swapped in a new one.
+test "no key throws away the walks or the map before it's handed in" {
+  set_time_limit(120s)
+  var learner = Player.of(App.new(36))
+  _ = learner.press(right.repeat(10) + " ".repeat(4))
+  is_at_desk = each(false, true)
+  if is_at_desk { _ = learner.press("\ry".repeat(season.mornings) + "xxx") }
+
+  records = copy learner.state.survey.records
+  printable = List.filled_by(95, index => "{Char(u8(index) + ' ')}")
+  for key in printable + [up, down, left, right, "\r", "\t", "\x7f", "\x1b"] {
+    var trial = copy learner
+    _ = trial.press(key)
+    expect not trial.session.has_quit()
+    expect trial.state.survey.records.first_items(records.size) == records
+    expect (trial.state.phase is :sorting(_)) == is_at_desk
+    if trial.state.phase is :sorting(work) {
+      expect work.grouping.records_in(:aside).size == match key {
+        "u" => 2
+        "x" => 4
+        else => 3
+      }
+    }
+  }
+}
+
 test "every page of any map's review fits the screen" (seed: u32, letters: List<grouping.Letter>) {
   set_time_limit(120s)
   walks = full_survey(seed)
