@@ -1,7 +1,9 @@
 # Notes
 
 ## Open questions about the spec
-None.
+The spec doesn't say whether work should be kept, and nothing is saved. Ctrl-C ends an unfinished game
+at once, and n or q leaves a review for good without asking. Should those ask first, or should a game
+be saved?
 
 ## Rules that must always hold
 1. One bird never sings from two places on the same turn.
@@ -35,14 +37,16 @@ None.
   map have both records of every barrier, each once, with the real singer.
 - A mixed-in migrant with a record in a barrier says that its song kept a split bird's territories
   apart, and not that the count is unharmed. It names the first such bird, and its first such song.
+- On a bird's page, @ and ◆ are drawn over a territory's number or a record's letter.
 - Each page of the review fits whole at 80 by 24.
 - A wood has five to eight residents, one or two of them restless, and two or three migrants.
 - A song from within 100 m is plotted within a square of its perch, and a farther one less exactly.
   Records share a square only when all the squares that the song could be plotted on are taken.
 - The walks start from the west and east edges in turn. The stream and thickets don't slow a walker.
 - A morning's walking ends when there's no time for another stop, and the next begins only on Enter.
-- Ending a morning early asks first. So does quitting, from the first stop until the review.
+- Ending a morning early asks first. So does q, from the first stop until the review.
 - After a record is first placed, the nearest unplaced one is selected.
+- The letters of territories work in either case, and the other keys only in lower case.
 - There are sixteen letters for territories, which is more than a wood has birds.
 - Setting aside some of a resident's records isn't a mistake. Setting aside all of them is, and so is
   never hearing it. A migrant that was never heard isn't mentioned.

@@ -40,7 +40,8 @@ Below the map, `#12 in A` is record 12 in territory A, and a long list shortens 
 - Each record is plotted within 45 m of the perch that it was sung from.
 - A stop's records are numbered by where they're plotted, from north to south and then west to east.
 
-This stops at the birds. That they sing at all, and how often, is only tested.
+This stops at the birds. That they sing at all, how often, and that their songs are plotted only
+roughly, are only tested.
 
 **The desk**
 - The desk and the review have the records of your own survey, whatever keys you press.
@@ -52,7 +53,8 @@ This stops at the birds. That they sing at all, and how often, is only tested.
 - A map can be handed in exactly when each record is in one territory or has been set aside, and
   that's the map that's reviewed.
 
-This stops at the keys. Which move a key makes, and which record it selects, are only tested.
+This stops at the keys. Which move a key makes, which record it selects, and that no key throws away
+an unfinished game, are only tested.
 
 **The review**
 - Each record goes to the bird that sang it. A territory stands for the bird heard in it on the most
@@ -87,10 +89,12 @@ The other proofs are about calls that return.
 - That a near song is plotted more exactly, and that records share a square only for lack of room.
 
 ## What's checked in other ways
-The build keeps the secret of who sang. Only the review may ask the survey for it, only the app may
-open a review, and only the survey may invent a wood or make its birds sing. That the review asks
-with a finished map of those same records is also checked at run time. There's no proof that what you
-see before then gives no hint, apart from the one on how records are numbered.
+The build limits which code can learn who sang. Only the review may ask the survey for it, only the
+app may open a review, and only the survey may invent a wood or make its birds sing. That the review
+asks with a finished map of those same records is checked at run time.
+
+That isn't a proof that the screens keep the secret. A screen could still learn it by handing in a
+copy of the game, though none does. The only hint that a proof rules out is in the records' numbers.
 
 ## Where things are
 | In src/ | What it has |
