@@ -17,14 +17,6 @@ fn words(edit learner: Player) -> Text {
   learner.press("").lines()[19..22].map(line => line.trim()).join(" ").trim()
 }
 
-fn turn_to(edit learner: Player, title: Str) {
-  for _ in 0..12 {
-    if learner.press(right).lines()[1].contains(title) { return }
-  }
-
-  panic("there's no page called {title}")
-}
-
 // Selects each row of the page's list in turn, and returns them in the form "A1 #1 Wren 1".
 fn rows(edit learner: Player) -> List<Text> {
   var seen = List<Text>()
@@ -44,21 +36,15 @@ fn rows(edit learner: Player) -> List<Text> {
 //   5:30  #5 Wren 1, #6 Wren 5, #7 Migrant 1
 //   5:40  #8 Wren 1, #9 Migrant 1
 fn desk_in_wood_36(placements: Str) -> Player {
-  var learner = Player.of(App.new(36))
-  _ = learner.press(right.repeat(10) + " ".repeat(4) + "\ry".repeat(5))
-  for record, key in placements.char_list() {
-    :sorting(work) = learner.state.phase else panic("the walks are over")
-    selected = work.selected else panic("there are records")
-    _ = learner.press("\t".repeat((record - selected).floor_mod(9)) + "{key}")
-  }
-
+  var learner = Player.after_short_survey(36)
+  learner.place_all(placements)
   learner
 }
 
 fn page_in_wood_36(placements: Str, title: Str) -> (Text, List<Text>) {
   var learner = desk_in_wood_36(placements)
   _ = learner.press("\r")
-  turn_to(edit learner, title)
+  learner.turn_to(title)
   (words(edit learner), rows(edit learner))
 }
 
@@ -66,7 +52,7 @@ test "a split names the same two records that the desk refused to join" {
   var learner = desk_in_wood_36("abcxbcxbx")
   expect learner.press("\twb").contains("#1 and #2 in B were heard at once")
   expect learner.press("\r").contains("Wren 1    split      +1")
-  turn_to(edit learner, "Wren 1: split")
+  learner.turn_to("Wren 1: split")
   expect words(edit learner)
     == "Split: the restless Wren 1 is one bird, but you counted it twice, as A and B. "
       + "#1 in A and #2 in B were heard at once, but #2 was Migrant 1."
@@ -96,7 +82,7 @@ test "a neighbor's stray can be in a barrier" {
 test "a barrier is named even if a third territory could have joined either side" {
   var learner = desk_in_wood_36("acdxbdxcx")
   expect learner.press("\r").contains("Wren 1    split      +2")
-  turn_to(edit learner, "Wren 1: split")
+  learner.turn_to("Wren 1: split")
   said = words(edit learner)
   expect said.ends_with("B and C. #1 in A and #2 in C were heard at once, but #2 was Migrant 1.")
 }
@@ -306,7 +292,7 @@ test "a page's map has just its list's records, and points out the selected one"
 test "a merger's map has the real territories of both birds" {
   var learner = desk_in_wood_36("axcxbxxcx")
   _ = learner.press("\r")
-  turn_to(edit learner, "Wren 5: merged")
+  learner.turn_to("Wren 5: merged")
   screen = learner.press("")
   expect screen.contains("①") and screen.contains("⑤") and not screen.contains("②")
 }

@@ -1,7 +1,8 @@
 // Plays the program on a screen that has no terminal behind it.
 import extra/term_ui as ui
 import extra/tui { Frame }
-import ./app { App }
+import ./app { App, WoodNumber }
+import ./desk { Desk }
 import ./view
 
 pub const up = "\x1b[A"
@@ -22,4 +23,39 @@ pub fn Player.frame(edit self) -> Frame {
 pub fn Player.press(edit self, keys: Str) -> Text {
   @session.send_keys(keys)
   @frame().text()
+}
+
+// Walks ten steps east and listens four times, and then ends each morning.
+pub fn Player.after_short_survey(wood: WoodNumber) -> Player {
+  var learner = Player.of(App.new(wood))
+  _ = learner.press(right.repeat(10) + " ".repeat(4) + "\ry".repeat(5))
+  learner
+}
+
+pub fn Player.desk(self) -> Desk {
+  :sorting(work) = @state.phase else panic("she's at the desk")
+  work
+}
+
+// Presses Tab until this record is selected.
+pub fn Player.select(edit self, record: Size) {
+  work = @desk()
+  selected = work.selected else panic("there are records")
+  _ = @press("\t".repeat((record - selected).floor_mod(work.records.size)))
+}
+
+// Presses one key of `placements` for each record, in order.
+pub fn Player.place_all(edit self, placements: Str) {
+  for record, key in placements.char_list() {
+    @select(record)
+    _ = @press("{key}")
+  }
+}
+
+pub fn Player.turn_to(edit self, title: Str) {
+  for _ in 0..12 {
+    if @press(right).lines()[1].contains(title) { return }
+  }
+
+  panic("there's no page called {title}")
 }

@@ -17,11 +17,6 @@ table Target | key: Str | placement: Placement {
   unplaced   | "\x7f"   | :unplaced
 }
 
-fn desk_of(learner: Player) -> Desk {
-  :sorting(work) = learner.state.phase else panic("the map isn't handed in")
-  work
-}
-
 fn joins_rivals(records: [Record], placements: [Placement]) -> Bool {
   var taken = Set<(season.Time, Placement)>()
   for index, placement in placements {
@@ -43,7 +38,7 @@ test "the keys move just the records that they should" (seed: u32, length: u8) {
   // The last of these is the map now, and undoing takes it off.
   var maps: List<List<Placement>> = [List.filled(records.size, Placement.unplaced)]
   for _ in 0..length / 4 {
-    selected = desk_of(learner).selected else return
+    selected = learner.desk().selected else return
     now = maps[maps.size - 1]
     match rng.below(8) {
       0 => _ = learner.press("\t")
@@ -68,7 +63,7 @@ test "the keys move just the records that they should" (seed: u32, length: u8) {
     }
 
     placements = maps[maps.size - 1]
-    expect desk_of(learner).grouping.placements == placements
+    expect learner.desk().grouping.placements == placements
     count = Set.of(placements.filter(placement => placement is :territory(_))).size
     expect learner.press("").contains("Your count: {count} ")
   }
