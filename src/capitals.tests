@@ -1,6 +1,7 @@
 // Plays with Caps Lock on.
-import ./app { App }
-import ./player { Player }
+import clock { FakeRandom }
+import ./app { App, Dialog }
+import ./player { Player, down, right }
 
 test "a map can be made with capitals alone" {
   var learner = Player.after_short_survey(36)
@@ -32,4 +33,39 @@ test "at the desk, N is a territory" {
   var learner = Player.after_short_survey(36)
   learner.place_all(each("n", "N"))
   expect learner.desk().grouping.placements[0] == :territory(13)
+}
+
+// A game in stages. Each has the keys that lead on to it, and something that it shows.
+const stages: List<(Text, Text)> = [
+  ("", "It's first light"),
+  (right.repeat(10) + " ".repeat(4), "9 records so far"),
+  ("\ry".repeat(5), "9 of 9 still to place"),
+  ("axc" + "x".repeat(6), "All placed"),
+  ("pw", "Move its whole territory"),
+  ("\r", "The real territories"),
+  (right + down, "The records behind it"),
+]
+
+// A key that draws a new wood gets the same one each time.
+fn after_key(take learner: Player, key: Char) -> Player {
+  with Random = FakeRandom.new() { _ = learner.press("{key}") }
+  learner
+}
+
+test "each letter does the same in either case, on every screen and in every dialog" {
+  set_time_limit(120s)
+  var learner = Player.of(App.new(36))
+  for (keys, shown) in stages.first_items(each(1..=stages.size)) {
+    expect learner.press(keys).contains(shown)
+  }
+
+  if each(false, true) { learner.state.dialog = each(Dialog.all) }
+
+  for letter in "ABCDEFGHIJKLMNOPQRSTUVWXYZ".chars {
+    var capital = after_key(learner, letter), small = after_key(learner, letter.lower_ascii())
+    expect capital.session.has_quit() == small.session.has_quit()
+    expect capital.frame().runs() == small.frame().runs()
+    expect capital.state.shows_close_pairs == small.state.shows_close_pairs
+    if small.state.phase is :sorting(work) { expect capital.desk() == work }
+  }
 }
