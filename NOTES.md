@@ -19,6 +19,7 @@ be saved?
    two of them.
 9. Each record that kept a split bird's territories apart can be selected on that bird's page.
 10. Each record that a page of the review names is in its list and on its map, and can be selected.
+11. A letter key does the same with Caps Lock on or off.
 
 ## Other rules
 - A turn is one stop to listen. All the songs of one stop count as heard at once, and no others do.
@@ -46,7 +47,6 @@ be saved?
 - A morning's walking ends when there's no time for another stop, and the next begins only on Enter.
 - Ending a morning early asks first. So does q, from the first stop until the review.
 - After a record is first placed, the nearest unplaced one is selected.
-- The letters of territories work in either case, and the other keys only in lower case.
 - There are sixteen letters for territories, which is more than a wood has birds.
 - Setting aside some of a resident's records isn't a mistake. Setting aside all of them is, and so is
   never hearing it. A migrant that was never heard isn't mentioned.

@@ -29,6 +29,8 @@ It needs a terminal of at least 80 by 24 that shows Unicode, and looks best with
 | | n | Start a new wood |
 | Always | ?, q | Show the instructions, or quit |
 
+Every letter works in either case.
+
 On the map, `♪3` is a song from morning 3. It becomes `A3` in territory A, or `x3` if it's set aside.
 Below the map, `#12 in A` is record 12 in territory A, and a long list shortens that to `#12A`.
 
@@ -84,6 +86,7 @@ The other proofs are about calls that return.
   the page's map has those records, and that each record that a page names can be selected.
 - That the map marks where you stood and where the bird sang, as the line below it says.
 - The desk's keys, against a plain list of placements, and the other screens and keys.
+- That each letter does the same in either case, on each screen and in each dialog of one game.
 - That the desk names each song heard with the selected one, even if all of a wood's birds sang.
 - That the woods have the right numbers of birds, list the residents first and make a fair lesson.
 - That a near song is plotted more exactly, and that records share a square only for lack of room.

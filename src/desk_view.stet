@@ -4,7 +4,7 @@ import extra/tui { Color, Run, Style }
 import ./chart { Chart }
 import ./desk { Desk, Refusal }
 import ./grouping { Letter, letter_name }
-import ./layout { bold, muted, name_with_territory, record_name }
+import ./layout { bold, is_letter_pressed, muted, name_with_territory, record_name }
 import ./scenery { Scenery }
 import ./season
 import ./survey { Heading, heard_at }
@@ -40,18 +40,16 @@ pub fn show(edit work: Desk, land: Scenery, edit shows_close_pairs: Bool) {
   }
 
   for letter in 0..grouping.letter_count {
-    name = letter_name(letter)
-    if ui.is_pressed(:char(name.lower_ascii())) { work.place(:territory(letter)) }
-    if ui.is_pressed(:char(name)) { work.place(:territory(letter)) }
+    if is_letter_pressed(letter_name(letter)) { work.place(:territory(letter)) }
   }
 
   if ui.is_pressed(:tab) { work.select_in_order(1) }
   if ui.is_pressed(:tab, mods: :shift) { work.select_in_order(-1) }
-  if ui.is_pressed(:char('x')) { work.place(:aside) }
+  if is_letter_pressed('x') { work.place(:aside) }
   if ui.is_pressed(:backspace) { work.place(:unplaced) }
-  if ui.is_pressed(:char('w')) { work.toggle_moving_territory() }
-  if ui.is_pressed(:char('u')) { work.undo() }
-  if ui.is_pressed(:char('s')) { shows_close_pairs = not shows_close_pairs }
+  if is_letter_pressed('w') { work.toggle_moving_territory() }
+  if is_letter_pressed('u') { work.undo() }
+  if is_letter_pressed('s') { shows_close_pairs = not shows_close_pairs }
 }
 
 fn map(work: Desk, land: Scenery, shows_close_pairs: Bool) -> Chart {

@@ -1,7 +1,7 @@
 // The instructions, and the questions that are asked before work is thrown away.
 import extra/term_ui as ui
 import ./app { App, Dialog }
-import ./layout
+import ./layout { is_letter_pressed }
 import ./season
 
 const instructions = [
@@ -50,7 +50,7 @@ fn help(edit state: App) {
       state.dialog = none
     }
 
-    if ui.is_pressed(:char('q')) and state.try_quit() { ui.quit() }
+    if is_letter_pressed('q') and state.try_quit() { ui.quit() }
   })
 }
 
@@ -61,8 +61,8 @@ fn ask(edit state: App, question: Str, detail: Str) -> Bool {
   ui.dialog(question, question, width: :fixed(36), gap: 1, () => {
     ui.text(" {detail}")
     layout.keys([("y", "yes"), ("n", "no")])
-    is_yes = ui.is_pressed(:char('y'))
-    if is_yes or ui.is_pressed(:char('n')) or ui.is_pressed(:escape) { state.dialog = none }
+    is_yes = is_letter_pressed('y')
+    if is_yes or is_letter_pressed('n') or ui.is_pressed(:escape) { state.dialog = none }
   })
 
   is_yes

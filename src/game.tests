@@ -74,7 +74,7 @@ test "no key throws away the walks or the map before it's handed in" {
     expect trial.state.survey.records.first_items(records.size) == records
     expect (trial.state.phase is :sorting(_)) == is_at_desk
     if trial.state.phase is :sorting(work) {
-      expect work.grouping.records_in(:aside).size == match key {
+      expect work.grouping.records_in(:aside).size == match key.lower_ascii() {
         "u" => 2
         "x" => 4
         else => 3

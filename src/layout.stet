@@ -35,6 +35,11 @@ pub table arrow(heading: Heading) -> Key {
   :west  => :left
 }
 
+// A letter counts in either case, since Caps Lock may be on.
+pub fn is_letter_pressed(letter: Char) -> Bool {
+  ui.is_pressed(:char(letter.lower_ascii())) or ui.is_pressed(:char(letter.upper_ascii()))
+}
+
 pub fn map_and_panel(title: Str, map: Chart, panel_title: Str, children: fn()) {
   ui.row(height: :fixed(chart.height + 2), () => {
     ui.panel(title, width: :fixed(chart.width + 2), () => {

@@ -3,7 +3,7 @@ import extra/term_ui as ui
 import ./app { App }
 import ./desk_view
 import ./dialogs
-import ./layout
+import ./layout { is_letter_pressed }
 import ./review_view
 import ./walk_view
 
@@ -37,11 +37,11 @@ fn screen(edit state: App) {
     }
     :reviewing(marked) => {
       review_view.show(edit marked)
-      if ui.is_pressed(:char('n')) { state = App.new(app.random_wood_number()) }
+      if is_letter_pressed('n') { state = App.new(app.random_wood_number()) }
     }
   }
 
   if ui.is_pressed(:char('?')) { state.dialog = :help }
-  if ui.is_pressed(:char('q')) and state.try_quit() { ui.quit() }
+  if is_letter_pressed('q') and state.try_quit() { ui.quit() }
   if state.dialog is some(dialog) { dialogs.show(edit state, dialog) }
 }
