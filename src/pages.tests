@@ -305,3 +305,35 @@ test "a page doesn't point to a missing @ when the bird sang from where she stoo
   expect cells_at(lines, Square { x: 0, y: 8 }).0 == '◆'
   expect lines[22].trim() == "#1, morning 1 at 5:00: you stood at ◆, right where the bird sang."
 }
+
+// Returns the squares of the map whose two cells begin with this mark.
+fn squares_marked(screen: Str, mark: Str) -> List<Square> {
+  lines = screen.lines()
+  grid.all_squares().filter(square => {
+    (first, second) = cells_at(lines, square)
+    "{first}{second}".starts_with(mark)
+  })
+}
+
+fn page_with_all_aside(wood: u32, title: Str) -> Player {
+  var learner = Player.after_short_survey(wood)
+  _ = learner.press("x".repeat(learner.desk().records.size) + "\r")
+  learner.turn_to(title)
+  learner
+}
+
+test "a wren's number isn't hidden by the perch that it sang from" {
+  var learner = page_with_all_aside(6, "Wren 1")
+  screen = learner.press("")
+  for mark in ["①", "@", "◆", "x1"] { expect squares_marked(screen, mark).size == 1 }
+}
+
+test "a wren's number isn't hidden by where she stood" {
+  var learner = page_with_all_aside(2, "Wren 3")
+  for record in ["#2 ", "#4 ", "#7 "] {
+    frame = learner.frame()
+    expect ui.highlighted_text(frame).contains(record)
+    for mark in ["③", "@", "◆"] { expect squares_marked(frame.text(), mark).size == 1 }
+    _ = learner.press(down)
+  }
+}
