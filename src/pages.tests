@@ -2,6 +2,7 @@
 import extra/term_ui as ui
 import extra/tui
 import ./app { App }
+import ./chart
 import ./explain { bird_name }
 import ./fixtures { random_game, random_review, refused_pairs, review_of, survey_of_row }
 import ./grid { Square }
@@ -11,6 +12,7 @@ import ./review { Review }
 
 const never_at_once = "They never sang at once."
 const unharmed = "The count is unharmed."
+const signs = ['①', '②', '③', '④', '⑤', '⑥', '⑦', '⑧']
 
 // Joins up the three rows under the map.
 fn words(edit learner: Player) -> Text {
@@ -161,12 +163,17 @@ fn records_named_in(said: Str) -> List<Size> {
   })
 }
 
-fn is_highlighted(frame: tui.Frame, square: Square) -> Bool {
-  cells = frame.runs()[2 + square.y]
-    .flat_map(run => List.filled(run.text.char_count(), run.style.reverse))
+// Returns the style of each square of the map, by row and then by column. It's that of the square's
+// second cell, since @ or ◆ may be drawn on its first.
+fn styles_of(frame: tui.Frame) -> List<List<tui.Style>> {
+  frame.runs()[2..2 + grid.rows].map(runs => {
+    cells = runs.flat_map(run => List.filled(run.text.char_count(), run.style))
+    List.filled_by(grid.columns, x => cells[2 + 2 * x])
+  })
+}
 
-  // This is the square's second cell, since @ or ◆ may be drawn on its first.
-  cells[2 + 2 * square.x]
+fn is_highlighted(frame: tui.Frame, square: Square) -> Bool {
+  styles_of(frame)[square.y][square.x].reverse
 }
 
 test "each record that a page names can be selected, in its list and on its map" (seed: u32) {
@@ -264,7 +271,6 @@ test "a page's map has just its list's records, and points out the selected one"
 ) {
   set_time_limit(120s)
   var marked = random_game(seed), learner = Player.of(App.new(seed))
-  signs = "①②③④⑤⑥⑦⑧".char_list()
   for bird in marked.birds() {
     marked.turn_page(1)
     trail = marked.trail(bird)
@@ -336,4 +342,65 @@ test "a wren's number isn't hidden by where she stood" {
     for mark in ["③", "@", "◆"] { expect squares_marked(frame.text(), mark).size == 1 }
     _ = learner.press(down)
   }
+}
+
+// Each territory that's tinted on the page has its number once, and that hides as little as it can.
+fn expect_numbered(marked: Review, bird: Size) {
+  var learner = Player.of(App { ..App.new(1), phase: :reviewing(marked) })
+  frame = learner.frame()
+  (screen, styles, trail) = (frame.text(), styles_of(frame), marked.trail(bird))
+  tinted = grid.all_squares().filter(square => styles[square.y][square.x].background != chart.paper)
+  grounds = tinted.group_by(square => marked.wood.owner(square) else panic("a tint has an owner"))
+  expect grounds.has(bird) == marked.accounts[bird].is_resident
+
+  var pointed_out = List<Square>()
+  if trail.get(marked.row) is some(selected) {
+    record = marked.records[selected]
+    pointed_out = [record.plotted, record.heard_from, marked.songs[selected].perch]
+    expect_pointed_out(screen.lines(), marked, selected)
+    expect is_highlighted(frame, record.plotted)
+  }
+
+  taken = pointed_out + trail.map(record => marked.records[record].plotted)
+  for owner, sign in signs {
+    expect screen.count("{sign}") == if grounds.has(owner) { 1 } else { 0 }
+    ground = grounds.get(owner) else continue
+    numbered = squares_marked(screen, "{sign}")[0]
+    expect ground.has(numbered) and not pointed_out.has(numbered)
+    expect not taken.has(numbered) or ground.all(square => taken.has(square))
+  }
+}
+
+fn expect_all_numbered(take marked: Review) {
+  for bird in marked.birds() {
+    marked.turn_page(1)
+    for row in 0..max(marked.trail(bird).size, 1) {
+      marked.row = row
+      expect_numbered(marked, bird)
+    }
+  }
+}
+
+test "each real territory on a page shows its number, whichever record is selected" (seed: u32) {
+  set_time_limit(120s)
+  expect_all_numbered(random_game(seed))
+}
+
+// Songs from seven squares away are plotted all over the 21 squares of this bird's territory.
+test "a territory shows its number as its last free squares fill up with records" {
+  set_time_limit(120s)
+  var walks = survey_of_row([7])
+  count = each(18..=22)
+  while walks.records.size < count {
+    if not walks.has_time() {
+      // Every other morning starts at the west gate.
+      walks.next_morning()
+      walks.next_morning()
+    }
+
+    walks.listen()
+  }
+
+  expect Set.of(walks.records.map(record => record.plotted)).size == min(count, 21)
+  expect_all_numbered(review_of(walks, (_, _) => :aside))
 }
