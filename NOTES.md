@@ -20,6 +20,7 @@ be saved?
 9. Each record that kept a split bird's territories apart can be selected on that bird's page.
 10. Each record that a page of the review names is in its list and on its map, and can be selected.
 11. A letter key does the same with Caps Lock on or off.
+12. Each real territory on a page of the review shows its number.
 
 ## Other rules
 - A turn is one stop to listen. All the songs of one stop count as heard at once, and no others do.
@@ -38,7 +39,9 @@ be saved?
   map have both records of every barrier, each once, with the real singer.
 - A mixed-in migrant with a record in a barrier says that its song kept a split bird's territories
   apart, and not that the count is unharmed. It names the first such bird, and its first such song.
-- On a bird's page, @ and ◆ are drawn over a territory's number or a record's letter.
+- A territory's number is shown once, on one of its own squares, and moves aside for @, ◆ and the
+  selected record. It covers another record only if the territory has no free square. @ and ◆ may
+  cover a record's letter.
 - Each page of the review fits whole at 80 by 24.
 - A wood has five to eight residents, one or two of them restless, and two or three migrants.
 - A song from within 100 m is plotted within a square of its perch, and a farther one less exactly.

@@ -85,6 +85,7 @@ The other proofs are about calls that return.
 - That the arrows reach each page and each record in its list, that the words fit at 80 by 24, that
   the page's map has those records, and that each record that a page names can be selected.
 - That the map marks where you stood and where the bird sang, as the line below it says.
+- That each real territory on a page shows its number, whichever record is selected.
 - The desk's keys, against a plain list of placements, and the other screens and keys.
 - That each letter does the same in either case, on each screen and in each dialog of one game.
 - That the desk names each song heard with the selected one, even if all of a wood's birds sang.

@@ -67,9 +67,8 @@ fn count_row(label: Str, count: Str, style: Style) {
 fn bird_page(edit marked: Review, bird: Size) {
   trail = marked.trail(bird)
   cast = [bird] + marked.hosts(bird).map(letter => marked.keeper(letter))
-  var drawing = map(marked, cast, trail)
   selected = trail.get(marked.row)
-  if selected is some(record) { point_out(edit drawing, marked, record) }
+  drawing = map(marked, cast, trail, selected)
 
   title = "{explain.bird_name(marked, bird)}: {marked.accounts[bird].verdict().label}"
   layout.map_and_panel(title, drawing, "The records behind it", () => {
@@ -109,7 +108,7 @@ fn trail_row(marked: Review, record: Size) {
 }
 
 // Draws the real territories of some birds, under some of the learner's records and their rings.
-fn map(marked: Review, cast: [Size], records: [Size]) -> Chart {
+fn map(marked: Review, cast: [Size], records: [Size], selected: Size? = none) -> Chart {
   var land = Map<Square, Size>()
   for square in grid.all_squares() {
     if marked.wood.owner(square) is some(owner) and cast.has(owner) { land[square] = owner }
@@ -132,6 +131,12 @@ fn map(marked: Review, cast: [Size], records: [Size]) -> Chart {
 
   for record in records { draw_record(edit drawing, marked, record, bold) }
 
+  // A number never goes on a square that's pointed out.
+  if selected is some(record) {
+    pointed_out = point_out(edit drawing, marked, record)
+    land.retain((square, _) => not pointed_out.has(square))
+  }
+
   plots = records.map(record => marked.records[record].plotted)
   for bird in cast { sign_territory(edit drawing, marked, bird, land, plots) }
 
@@ -153,10 +158,13 @@ fn sign_territory(
   }
 }
 
-fn point_out(edit drawing: Chart, marked: Review, record: Size) {
-  draw_record(edit drawing, marked, record, Style { bold: true, reverse: true })
-  drawing.mark(marked.records[record].heard_from, "@", layout.walker_style)
-  drawing.mark(marked.songs[record].perch, "◆", truth_style)
+// Marks a record, where she stood and where the bird sang, and returns those three squares.
+fn point_out(edit drawing: Chart, marked: Review, index: Size) -> [Square; 3] {
+  (record, perch) = (marked.records[index], marked.songs[index].perch)
+  draw_record(edit drawing, marked, index, Style { bold: true, reverse: true })
+  drawing.mark(record.heard_from, "@", layout.walker_style)
+  drawing.mark(perch, "◆", truth_style)
+  [record.plotted, record.heard_from, perch]
 }
 
 fn draw_record(edit drawing: Chart, marked: Review, record: Size, style: Style) {

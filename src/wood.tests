@@ -20,6 +20,15 @@ test "a resident's perches are in its own territory, and no perch is in the wate
   }
 }
 
+// A page of the review points out three squares, and needs another for the territory's number.
+test "each resident's territory has more than three squares" (seed: u32) {
+  wood = wood_of(seed)
+  owners = grid.all_squares().filter_map(square => wood.owner(square))
+  for index, bird in wood.birds {
+    if bird.is_resident() { expect owners.count(owner => owner == index) > 3 }
+  }
+}
+
 test "a territory reaches a little past its perches" {
   bird = Bird { habit: :settled, perches: [Square { x: 5, y: 5 }] }
   wood = Wood { ..wood_of(1), birds: [bird] }
