@@ -1,9 +1,7 @@
 # Notes
 
 ## Open questions about the spec
-The spec doesn't say whether work should be kept, and nothing is saved. Ctrl-C ends an unfinished game
-at once, and n or q leaves a review for good without asking. Should those ask first, or should a game
-be saved?
+None.
 
 ## Rules that must always hold
 1. One bird never sings from two places on the same turn.
@@ -14,7 +12,8 @@ be saved?
 5. A song is plotted near where the bird really was.
 6. Every split or merger is shown with the records behind it, and the mistakes add up to the
    difference between my count and the real one.
-7. Nothing tells me who sang a record until I've handed in my map.
+7. Nothing tells me who sang a record until I've handed in my map. Before that, what I see depends
+   on who sang only through my records' times and places.
 8. The review never tells me that territories never sang at once when the desk would refuse to join
    two of them.
 9. Each record that kept a split bird's territories apart can be selected on that bird's page.
@@ -48,10 +47,13 @@ be saved?
   Records share a square only when all the squares that the song could be plotted on are taken.
 - The walks start from the west and east edges in turn. The stream and thickets don't slow a walker.
 - A morning's walking ends when there's no time for another stop, and the next begins only on Enter.
-- Ending a morning early asks first. So does q, from the first stop until the review.
+- Ending a morning early asks first. So does q, from the first stop on, and in any review, even from
+  the instructions. In the review, n asks "Start a new wood?". It does nothing in the instructions.
+- A question takes y for yes, and n or Escape for no. Enter is no answer. After a no in the review,
+  the same page is shown, with the same record selected.
 - After a record is first placed, the nearest unplaced one is selected.
 - There are sixteen letters for territories, which is more than a wood has birds.
 - Setting aside some of a resident's records isn't a mistake. Setting aside all of them is, and so is
   never hearing it. A migrant that was never heard isn't mentioned.
 - In a window under 80 by 24, the game waits and ignores its keys.
-- Nothing is saved.
+- Nothing is saved, and Ctrl-C ends the program at once.
