@@ -26,10 +26,11 @@ It needs a terminal of at least 80 by 24 that shows Unicode, and looks best with
 | | Enter | Hand in the map |
 | Reviewing | Left, Right | Go through the birds, mistakes first |
 | | Up, Down | Go through the records behind this bird's verdict |
-| | n | Start a new wood |
+| | n | Start a new wood, after asking |
 | Always | ?, q | Show the instructions, or quit |
 
-Every letter works in either case.
+Every letter works in either case. Nothing is saved, so q asks first if there's a survey or a review
+to lose. Ctrl-C ends the program at once.
 
 On the map, `♪3` is a song from morning 3. It becomes `A3` in territory A, or `x3` if it's set aside.
 Below the map, `#12 in A` is record 12 in territory A, and a long list shortens that to `#12A`.
@@ -56,7 +57,7 @@ roughly, are only tested.
   that's the map that's reviewed.
 
 This stops at the keys. Which move a key makes, which record it selects, and that no key throws away
-an unfinished game, are only tested.
+an unfinished game or a review without asking, are only tested.
 
 **The review**
 - Each record goes to the bird that sang it. A territory stands for the bird heard in it on the most

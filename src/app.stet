@@ -8,7 +8,7 @@ pub type WoodNumber = u32
 
 pub type Phase = walking | sorting(Desk) | reviewing(Review)
 
-pub type Dialog = help | quit | end_morning
+pub type Dialog = help | quit | end_morning | new_wood
 
 pub data App {
   number: WoodNumber,
@@ -84,7 +84,7 @@ pub fn App.hand_in(edit self) {
 
 // Returns true if there's no work to lose, and otherwise asks first.
 pub fn App.try_quit(edit self) -> Bool {
-  if @survey.stops.is_empty() or @phase is :reviewing(_) { return true }
+  if @survey.stops.is_empty() and @phase is not :reviewing(_) { return true }
   @dialog = :quit
   false
 }

@@ -30,6 +30,9 @@ pub fn show(edit state: App, dialog: Dialog) {
         state.end_morning()
       }
     }
+    :new_wood => if ask(edit state, "Start a new wood?", "This review won't be saved.") {
+      state = App.new(app.random_wood_number())
+    }
   }
 }
 

@@ -1,4 +1,4 @@
-import ./player { Player }
+import ./player { Player, down, right }
 
 test "the instructions fit on the screen, and keep keys from the walk" {
   var learner = Player.of(App.new(1))
@@ -23,4 +23,58 @@ test "q asks first only if there's work to lose" {
   expect not busy.session.has_quit() and busy.state.dialog is none
   _ = busy.press("qy")
   expect busy.session.has_quit()
+}
+
+// This is the page of Wren 1, with its second record selected.
+fn learner_in_review() -> Player {
+  var learner = Player.after_short_survey(36)
+  learner.place_all("axcxbcxbx")
+  _ = learner.press("\r")
+  learner.turn_to("Wren 1")
+  expect learner.press(down).contains("#5, morning 1")
+  learner
+}
+
+test "leaving a review asks first, and a no goes back to the same page and record" {
+  var learner = learner_in_review()
+  page = learner.frame().runs()
+  (keys, question) = each(("n", "Start a new wood?"), ("q", "Quit?"), ("?q", "Quit?"))
+  asked = learner.press(keys)
+  expect asked.contains(question)
+
+  // Enter is no answer, and the arrows don't reach the page behind.
+  expect learner.press("\r" + down + right) == asked
+  _ = learner.press(each("n", "\x1b"))
+  expect learner.frame().runs() == page and not learner.session.has_quit()
+}
+
+test "a yes leaves the review for a new wood" {
+  var learner = learner_in_review()
+  Random.below.answer_next(41)
+  screen = learner.press("ny")
+  expect screen.contains("wood 42") and screen.contains("Morning 1 of 5")
+  expect learner.state.dialog is none and learner.state.survey.records.is_empty()
+}
+
+test "a yes quits from the review" {
+  var learner = learner_in_review()
+  _ = learner.press(each("qy", "?qy"))
+  expect learner.session.has_quit()
+}
+
+test "q asks even in the review of a survey that made no stops" {
+  var learner = Player.of(App.new(1))
+  expect learner.press("\ry".repeat(5) + "\r").contains("The real territories")
+  expect learner.press("q").contains("Quit?") and not learner.session.has_quit()
+}
+
+test "no one key throws away a review" {
+  var learner = learner_in_review()
+  _ = learner.press(each("", "?"))
+  for key in player.all_keys() {
+    var trial = copy learner
+    _ = trial.press(key)
+    expect trial.state.phase is :reviewing(_) and trial.state.number == 36
+    expect not trial.session.has_quit()
+  }
 }

@@ -66,8 +66,7 @@ test "no key throws away the walks or the map before it's handed in" {
   if is_at_desk { _ = learner.press("\ry".repeat(season.mornings) + "xxx") }
 
   records = copy learner.state.survey.records
-  printable = List.filled_by(95, index => "{Char(u8(index) + ' ')}")
-  for key in printable + [up, down, left, right, "\r", "\t", "\x7f", "\x1b"] {
+  for key in player.all_keys() {
     var trial = copy learner
     _ = trial.press(key)
     expect not trial.session.has_quit()

@@ -2,6 +2,7 @@
 import sockets { FakeSignals }
 import system { FakeEnv, FakeLog, FakeStdin, FakeStdout }
 import unix { FakeTerminal }
+import ./player
 
 with Env = FakeEnv.new(),
   Log = FakeLog.new(),
@@ -35,6 +36,16 @@ test "Ctrl-C isn't a success" {
   run_as_written()
   Stdin.after(1s, "\x03")
   expect main() == 130
+}
+
+test "in the review, q and y are a success, and Ctrl-C doesn't ask" {
+  run_as_written()
+  Env.arguments = ["--wood", "36"]
+  (keys, status) = each(("qy", 0), ("\x03", 130), ("q\x03", 130), ("n\x03", 130))
+  Stdin.after(1s, "\r" + player.right.repeat(10) + " ".repeat(4) + "\ry".repeat(5))
+  Stdin.after(2s, "x".repeat(9) + "\r")
+  Stdin.after(3s, keys)
+  expect main() == status and Stdout.out.contains("The real territories")
 }
 
 test "the terminal is put back after SIGTERM" {

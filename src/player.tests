@@ -10,6 +10,11 @@ pub const down = "\x1b[B"
 pub const right = "\x1b[C"
 pub const left = "\x1b[D"
 
+pub fn all_keys() -> List<Text> {
+  printable = List.filled_by(95, index => "{Char(u8(index) + ' ')}")
+  printable + [up, down, left, right, "\r", "\t", "\x7f", "\x1b"]
+}
+
 pub data Player { state: App, session: ui.Session }
 
 pub fn Player.of(take state: App) -> Player { Player { state, session: ui.Session.new((80, 24)) } }

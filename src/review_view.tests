@@ -46,12 +46,12 @@ test "a split's page goes through each record behind it, and shows where that wa
   expect learner.press(left).contains("The real territories")
 }
 
-test "handing in a finished map opens the review, and n starts another wood" {
+test "handing in a finished map opens the review, and n and y start another wood" {
   walks = full_survey(3)
   var learner =
     Player.of(App { number: 3, survey: walks, phase: :sorting(Desk.new(walks.records)) })
   expect learner.press("x".repeat(walks.records.size) + "\r").contains("You counted 0 territories")
   Random.below.answer_next(41)
-  screen = learner.press("n")
+  screen = learner.press("ny")
   expect screen.contains("wood 42") and screen.contains("Morning 1 of 5")
 }

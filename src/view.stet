@@ -37,7 +37,7 @@ fn screen(edit state: App) {
     }
     :reviewing(marked) => {
       review_view.show(edit marked)
-      if is_letter_pressed('n') { state = App.new(app.random_wood_number()) }
+      if is_letter_pressed('n') { state.dialog = :new_wood }
     }
   }
 

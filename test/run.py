@@ -57,7 +57,9 @@ try:
     press("\r", "still to place")
     press("a" + "x" * 300 + "\r", "You counted 1 territory")
     press(RIGHT, "The records behind it")
-    os.write(keyboard, b"q")
+    press("n", "Start a new wood?")
+    press("NQ", "Quit?")
+    os.write(keyboard, b"Y")
     while read():
         pass
     assert program.wait() == 0
