@@ -98,8 +98,15 @@ The build limits which code can learn who sang. Only the review may ask the surv
 app may open a review, and only the survey may invent a wood or make its birds sing. That the review
 asks with a finished map of those same records is checked at run time.
 
-That isn't a proof that the screens keep the secret. A screen could still learn it by handing in a
-copy of the game, though none does. The only hint that a proof rules out is in the records' numbers.
+That the screens keep the secret is tested, by src/secret.tests. It plays two games side by side with
+the same keys, scenery, stops and records, but different birds, songs to come and wood numbers. Until
+the map is handed in, each cell must have the same character, colors and style in both, apart from the
+wood's number. It compares them after each key of drawn walks and sortings, with each record selected,
+and at drawn moments under each dialog, in a small window and after each key that could come next.
+
+It would miss a hint that needs a rare game, a mouse, a key such as F1 or a larger window, one that's
+in how long a key takes, and one that src/main.stet adds. It takes the records as given, so the only
+hint in them that's ruled out is in their numbers, which is proved.
 
 ## Where things are
 | In src/ | What it has |

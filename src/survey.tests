@@ -1,3 +1,4 @@
+import ./birds { Bird, Habit }
 import ./fixtures { survey_of_row }
 
 fn Survey.listen_all_morning(edit self) {
@@ -87,4 +88,55 @@ test "even songs that are heard at once share a square only when there's no room
       }
     }
   }
+}
+
+// Returns a survey with the same times and places, but other birds behind them and other songs to
+// come. It names each field that it keeps, so that one that's added later can't carry a hint over.
+pub fn with_other_singers(walks: Survey, migrant_chance: F64, edit rng: Rng) -> Survey {
+  var flock = List<Bird>(), songs = List<Song>()
+  for _ in 0..rng.between(5, 8) {
+    habit: Habit = if rng.chance(0.5) { :restless } else { :settled }
+    flock.push(Bird { habit, perches: rng.sample(grid.all_squares(), 1) })
+  }
+
+  for index, record in walks.records {
+    busy = heard_at(walks.records[..index], record.time).map(rival => songs[rival].bird)
+    visitor = Habit.migrant(record.time.morning)
+    is_migrant = rng.chance(migrant_chance)
+    idle = List.filled_by(flock.size, bird => bird).filter(bird => {
+      fits = if is_migrant { flock[bird].habit == visitor } else { flock[bird].is_resident() }
+      fits and not busy.has(bird)
+    })
+
+    perch = possible_perch(record, edit rng)
+    if rng.choice(idle) is some(bird) {
+      flock[bird].perches.push(perch)
+      songs.push(Song { bird, perch })
+    } else {
+      songs.push(Song { bird: flock.size, perch })
+      flock.push(Bird { habit: visitor, perches: [perch] })
+    }
+  }
+
+  Survey {
+    wood: Wood { scenery: walks.scenery(), birds: flock },
+    rng: random.new(rng.next()),
+    songs,
+    records: walks.records.map(each => Record {
+      time: each.time,
+      heard_from: each.heard_from,
+      plotted: each.plotted,
+    }),
+    stops: walks.stops.map(each => Stop { time: each.time, place: each.place }),
+    now: walks.now,
+    walker: walks.walker,
+  }
+}
+
+fn possible_perch(record: Record, edit rng: Rng) -> Square {
+  squares = grid.all_squares().filter(square => {
+    square.distance_squared(record.plotted) <= 5 and square.is_within(earshot, record.heard_from)
+  })
+
+  rng.choice(squares) else panic("the real perch is one of them")
 }
