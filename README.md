@@ -93,20 +93,23 @@ The other proofs are about calls that return.
 - That the woods have the right numbers of birds, list the residents first and make a fair lesson.
 - That a near song is plotted more exactly, and that records share a square only for lack of room.
 
-## What's checked in other ways
-The build limits which code can learn who sang. Only the review may ask the survey for it, only the
-app may open a review, and only the survey may invent a wood or make its birds sing. That the review
-asks with a finished map of those same records is checked at run time.
+## How the secret of who sang is kept
+- **The build** limits which code can learn it. Only the review may ask the survey for it, only the
+  app may open a review, and only the survey may invent a wood or make its birds sing. That the review
+  asks with a finished map of those same records is checked at run time.
+- **A proof** shows that whenever drawing a screen or handling a key asks the survey who sang, your
+  game is then in the review. So no screen or dialog can peek by handing in a copy of the game. It
+  says nothing of other ways to find out, such as a new method of Survey or listening in a copy.
+- **A test**, src/secret.tests, covers those too. It plays two games side by side with the same keys,
+  scenery, stops and records, but different birds, songs to come and wood numbers. Until the map is
+  handed in, each cell must have the same character, colors and style in both, apart from the wood's
+  number. It compares them after each key of drawn walks and sortings, and with each record selected.
+  At drawn moments it also tries each dialog, a small window and each key that could come next.
 
-That the screens keep the secret is tested, by src/secret.tests. It plays two games side by side with
-the same keys, scenery, stops and records, but different birds, songs to come and wood numbers. Until
-the map is handed in, each cell must have the same character, colors and style in both, apart from the
-wood's number. It compares them after each key of drawn walks and sortings, with each record selected,
-and at drawn moments under each dialog, in a small window and after each key that could come next.
-
-It would miss a hint that needs a rare game, a mouse, a key such as F1 or a larger window, one that's
-in how long a key takes, and one that src/main.stet adds. It takes the records as given, so the only
-hint in them that's ruled out is in their numbers, which is proved.
+So it isn't proved that the screens keep the secret. A hint that's found in one of those other ways
+would be missed if it needed a rare game, the mouse, a key such as F1 or a window over 80 by 24. Nothing
+checks how long a key takes, or what src/main.stet might add to a screen. The test takes the records
+as given, and the only hint in them that a proof rules out is in their numbers.
 
 ## Where things are
 | In src/ | What it has |

@@ -5,12 +5,16 @@ import ./desk_view
 import ./dialogs
 import ./layout { is_letter_pressed }
 import ./review_view
+import ./survey
 import ./walk_view
 
 // This runs again after every key, so the state only changes inside a handler.
 pub fn show(edit state: App) {
   // No key parts the desk or the review from the survey.
   claim if (old state).is_in_step() { state.is_in_step() }
+
+  // Who sang is looked up only on the way into the review, so not even for a copy of the game.
+  claim if survey.Survey.truth called { state.phase is :reviewing(_) }
 
   ui.with_size((columns, rows) => {
     if columns >= layout.columns and rows >= layout.rows { return screen(edit state) }
@@ -33,7 +37,9 @@ fn screen(edit state: App) {
     :walking => walk_view.show(edit state)
     :sorting(work) => {
       desk_view.show(edit work, state.survey.scenery(), edit state.shows_close_pairs)
-      if ui.is_pressed(:enter) { state.hand_in() }
+
+      // This returns, so that no dialog can leave the review in the run that opens it.
+      if ui.is_pressed(:enter) { return state.hand_in() }
     }
     :reviewing(marked) => {
       review_view.show(edit marked)
