@@ -1,7 +1,9 @@
 # Notes
 
 ## Open questions about the spec
-None.
+- Should the v that ends a comparison also wait for a letter? It does, since the letter after v must
+  never move a record. So v and c goes straight from one comparison to the next, and to place a record
+  just after ending one she first presses another key, such as Escape.
 
 ## Rules that must always hold
 1. One bird never sings from two places on the same turn.
@@ -20,12 +22,29 @@ None.
 10. Each record that a page of the review names is in its list and on its map, and can be selected.
 11. A letter key does the same with Caps Lock on or off.
 12. Each real territory on a page of the review shows its number.
+13. A comparison shows "at once 0", or no stops, exactly when the desk would let me join the two
+    territories.
+14. Desk work never changes what I hear or my time, and walking never changes a placement.
+15. I can't hand in my map before the walks are over.
 
 ## Other rules
 - A turn is one stop to listen. All the songs of one stop count as heard at once, and no others do.
 - The records of one stop are numbered as the map is read, from north to south and then from west to
   east, so that their numbers don't give away a migrant or a restless bird.
 - A record starts out unplaced, and may stay so until the map is handed in.
+- The desk opens with the first record heard since her last visit selected, or else with the one that
+  she left selected. If she never came during the walks, it's the one nearest the north-west corner.
+- Undo reaches back through earlier visits to the desk. It never removes a record, and never brings
+  back a comparison.
+- The walks are over when she ends the fifth morning with Enter, and not when its time runs out.
+  Until then, Enter at the desk says "Not yet: the walks aren't over." and selects nothing.
+- Enter, t and v each cancel a waiting w. Any key but a to p cancels a waiting v and acts as usual, so
+  a second v waits again. A refusal doesn't outlast her visit to the desk.
+- On the walk, a placed record looks as it does at the desk, even if it's from the last stop. Where
+  records share a square, an unplaced one is on top.
+- A comparison is written along the bottom edge of the map, so it hides no refusal or other note.
+- A spot that has both territories in earshot is shaded blue in place of its scenery, and is a lighter
+  blue if it has been covered today.
 - A mixed territory stands for the bird heard in it on the most mornings, then the one heard most
   often, then a resident. A resident that two territories stand for is *split*, and one that none
   stands for, though it has records in one, is *merged*. Other misplaced records are *strays*, which
