@@ -1,10 +1,11 @@
 // The work at the desk after the walks: choosing a record, placing it, and taking that back.
 import ./grid { Square }
-import ./grouping { Answer, Grouping, HeardAtOnce, Placement }
+import ./grouping { Answer, Grouping, HeardAtOnce, Placement, adds_only_unplaced }
 import ./survey { Heading, Record, are_times_of }
 
 pub type Refusal = heard_at_once(HeardAtOnce) | unfinished
 
+// The map before a move. It has just the records that had been heard by then.
 type Snapshot { grouping: Grouping, selected: Size }
 
 pub type Desk {
@@ -21,12 +22,12 @@ pub type Desk {
   // The grouping goes by the times of these same records, and so does any that undoing brings back.
   claim are_times_of(@grouping.times, @records)
   claim every past in @history {
-    are_times_of(past.grouping.times, @records) and past.selected < @records.size
+    past.grouping.times.is_prefix_of(@grouping.times) and past.selected < @records.size
   }
   claim if @selected is some(index) { index < @records.size } else { @records.is_empty() }
-  claim every method { @records == old @records }
+  claim every method except [add_records] { @records == old @records }
   // Only placing and undoing move a record, so none is set aside but by the learner.
-  claim every method except [place, undo] {
+  claim every method except [place, undo, add_records] {
     @grouping == old @grouping and @history == old @history
   }
 
@@ -48,6 +49,15 @@ pub fn Desk.new(take records: List<Record>) -> Desk {
     selected: records.find_min_by(record => record.plotted.x + record.plotted.y),
     records,
   }
+}
+
+pub fn Desk.add_records(edit self, heard: [Record]) {
+  claim @records == old @records + heard and @history == old @history
+  claim adds_only_unplaced((old @grouping).placements, @grouping.placements)
+
+  @grouping.add_unplaced(heard.map(record => record.time))
+  @records.extend(heard)
+  if @selected is none and not @records.is_empty() { @selected = 0 }
 }
 
 // Selects the nearest record in that direction, and favors those that are straight ahead.
@@ -148,11 +158,18 @@ spec fn Desk.would_join_rivals(self, target: Placement) -> Bool {
 
 pub fn Desk.undo(edit self) {
   claim never panics
-  claim @grouping == ((old @history).last()?.grouping else old @grouping)
+  claim if (old @history).last() is some(past) {
+    adds_only_unplaced(past.grouping.placements, @grouping.placements)
+  } else {
+    @grouping == old @grouping
+  }
+
   claim @history == (old @history).first_items(max((old @history).size - 1, 0))
 
   snapshot = @history.pop() else return
-  @grouping = snapshot.grouping
+  var restored = copy snapshot.grouping
+  restored.add_unplaced(@grouping.times[restored.times.size..])
+  @grouping = restored
   @select(snapshot.selected)
 }
 

@@ -62,6 +62,20 @@ test "a whole territory moves in one step, and comes back in one" {
   expect desk.grouping.placements == [a, b, b, a]
 }
 
+test "records that come later are unplaced, and undoing an earlier move keeps them" {
+  var desk = Desk.new([])
+  desk.add_records([record_at(0, 1, 1)])
+  desk.place(a)
+  desk.add_records([record_at(10, 7, 6), record_at(10, 9, 1)])
+  expect desk.grouping.placements == [a, :unplaced, :unplaced]
+  desk.undo()
+  expect desk.records.size == 3 and desk.grouping.placements == [:unplaced, :unplaced, :unplaced]
+
+  // The later two were heard at once, and the map that came back knows it.
+  for _ in 0..3 { desk.place(b) }
+  expect desk.refusal == :heard_at_once(HeardAtOnce { record: 2, rival: 1 })
+}
+
 test "a desk with no records ignores every move" {
   var desk = Desk.new([])
   desk.select_toward(:east)

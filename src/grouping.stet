@@ -33,6 +33,21 @@ pub fn Grouping.new(take times: List<Time>) -> Grouping {
   Grouping { placements: List.filled(times.size, Placement.unplaced), times }
 }
 
+// Adds records that were heard at these times.
+pub fn Grouping.add_unplaced(edit self, times: [Time]) {
+  claim @times == old @times + times
+  claim adds_only_unplaced(old @placements, @placements)
+
+  @placements.grow_by(times.size, :unplaced)
+  @times.extend(times)
+}
+
+// Each record is where it was, and any new ones are unplaced.
+pub spec fn adds_only_unplaced(before: [Placement], after: [Placement]) -> Bool {
+  before.size <= after.size
+    and every record, placement in after { placement == (before.get(record) else :unplaced) }
+}
+
 pub fn Grouping.place(edit self, record: Size, target: Placement) {
   require record < @placements.size
 
