@@ -1,18 +1,20 @@
 // The state of the program, and how it moves on. This module knows nothing about the screen.
 import ./desk { Desk }
+import ./grouping { adds_only_unplaced }
 import ./review { Review }
 import ./survey { Heading, Survey }
 
 // The same number always gives the same wood.
 pub type WoodNumber = u32
 
-pub type Phase = walking | sorting(Desk) | reviewing(Review)
+pub type Phase = walking | sorting | reviewing(Review)
 
 pub type Dialog = help | quit | end_morning | new_wood
 
 pub data App {
   number: WoodNumber,
   survey: Survey,
+  desk: Desk = Desk.new(),
   phase: Phase = :walking,
   dialog: Dialog? = none,
   shows_close_pairs: Bool = false,
@@ -20,15 +22,12 @@ pub data App {
 
 // What she sorts, and what's then reviewed, are the records of her own walks.
 pub spec fn App.is_in_step(self) -> Bool {
-  match @phase {
-    :walking => true
-    :sorting(work) => work.records == @survey.records
-    :reviewing(marked) => marked.records == @survey.records
-  }
+  @desk.records == @survey.records
+    and if @phase is :reviewing(marked) { marked.records == @survey.records }
 }
 
 pub fn App.new(number: WoodNumber) -> App {
-  claim result.phase is :walking
+  claim result.phase is :walking and result.is_in_step()
 
   App { number, survey: Survey.new(number) }
 }
@@ -41,7 +40,13 @@ pub fn App.step(edit self, heading: Heading) {
 }
 
 pub fn App.listen(edit self) {
-  if @survey.has_time() { @survey.listen() }
+  claim if (old self).is_in_step() and @phase is :walking { @is_in_step() }
+  claim adds_only_unplaced((old @desk).grouping.placements, @desk.grouping.placements)
+
+  if not @survey.has_time() { return }
+  known = @survey.records.size
+  @survey.listen()
+  @desk.add_records(@survey.records[known..])
 }
 
 // Asks first if there's still time for a stop.
@@ -51,16 +56,16 @@ pub fn App.try_end_morning(edit self) {
 
 pub fn App.end_morning(edit self) {
   claim @survey.records == (old @survey).records
+  claim @desk.records == (old @desk).records and @desk.grouping == (old @desk).grouping
   claim if (old @survey).is_last_morning() {
-    @phase is :sorting(work)
-      and work.records == @survey.records
-      and every placement in work.grouping.placements { placement is :unplaced }
+    @phase is :sorting
   } else {
     identical(@phase, old @phase)
   }
 
   if @survey.is_last_morning() {
-    @phase = :sorting(Desk.new(@survey.records))
+    @phase = :sorting
+    @desk.open()
   } else {
     @survey.next_morning()
   }
@@ -69,15 +74,15 @@ pub fn App.end_morning(edit self) {
 pub fn App.hand_in(edit self) {
   // The review opens exactly when each record has been placed, and is of the map on the desk.
   claim match old @phase {
-    :sorting(work) if work.grouping.placements.has(:unplaced) => @phase is :sorting(_)
-    :sorting(work) => @phase is :reviewing(marked) and marked.map == work.grouping
+    :sorting if (old @desk).grouping.placements.has(:unplaced) => @phase is :sorting
+    :sorting => @phase is :reviewing(marked) and marked.map == (old @desk).grouping
     else => identical(@phase, old @phase)
   }
 
   claim if (old self).is_in_step() { @is_in_step() }
   claim identical(@survey, old @survey)
 
-  if edit @phase is :sorting(work) and work.hand_in() is some(answer) {
+  if @phase is :sorting and @desk.hand_in() is some(answer) {
     @phase = :reviewing(Review.new(@survey, answer))
   }
 }

@@ -66,6 +66,6 @@ test "each letter does the same in either case, on every screen and in every dia
     expect capital.session.has_quit() == small.session.has_quit()
     expect capital.frame().runs() == small.frame().runs()
     expect capital.state.shows_close_pairs == small.state.shows_close_pairs
-    if small.state.phase is :sorting(work) { expect capital.desk() == work }
+    expect capital.state.desk == small.state.desk
   }
 }

@@ -1,4 +1,4 @@
-// The work at the desk after the walks: choosing a record, placing it, and taking that back.
+// The work at the desk: choosing a record, placing it, and taking that back.
 import ./grid { Square }
 import ./grouping { Answer, Grouping, HeardAtOnce, Placement, adds_only_unplaced }
 import ./survey { Heading, Record, are_times_of }
@@ -40,15 +40,10 @@ pub proof fn rivals_are_apart(work: Desk, one: Size, other: Size) {
     or work.grouping.placements[one] != work.grouping.placements[other]
 }
 
-pub fn Desk.new(take records: List<Record>) -> Desk {
-  claim result.records == records and result.history.is_empty()
-  claim every placement in result.grouping.placements { placement is :unplaced }
+pub fn Desk.new() -> Desk {
+  claim result.records.is_empty() and result.history.is_empty()
 
-  Desk {
-    grouping: Grouping.new(records.map(record => record.time)),
-    selected: records.find_min_by(record => record.plotted.x + record.plotted.y),
-    records,
-  }
+  Desk { records: [], grouping: Grouping.new([]), selected: none }
 }
 
 pub fn Desk.add_records(edit self, heard: [Record]) {
@@ -58,6 +53,12 @@ pub fn Desk.add_records(edit self, heard: [Record]) {
   @grouping.add_unplaced(heard.map(record => record.time))
   @records.extend(heard)
   if @selected is none and not @records.is_empty() { @selected = 0 }
+}
+
+// Starts from the north-west corner.
+pub fn Desk.open(edit self) {
+  corner = @records.find_min_by(record => record.plotted.x + record.plotted.y)
+  if corner is some(index) { @select(index) }
 }
 
 // Selects the nearest record in that direction, and favors those that are straight ahead.

@@ -1,3 +1,4 @@
+import ./fixtures { desk_of }
 import ./season { Time }
 
 const a = Placement.territory(0)
@@ -13,7 +14,7 @@ fn record_at(minute: season.Minute, x: grid.Column, y: grid.Row) -> Record {
 
 // Records 0 and 1 were heard at once, and record 3 is on the same square as record 0.
 fn four_records() -> Desk {
-  Desk.new([record_at(0, 1, 1), record_at(0, 9, 1), record_at(10, 7, 6), record_at(20, 1, 1)])
+  desk_of([record_at(0, 1, 1), record_at(0, 9, 1), record_at(10, 7, 6), record_at(20, 1, 1)])
 }
 
 test "an arrow selects the record that's most nearly ahead, if there is one" {
@@ -63,7 +64,7 @@ test "a whole territory moves in one step, and comes back in one" {
 }
 
 test "records that come later are unplaced, and undoing an earlier move keeps them" {
-  var desk = Desk.new([])
+  var desk = Desk.new()
   desk.add_records([record_at(0, 1, 1)])
   desk.place(a)
   desk.add_records([record_at(10, 7, 6), record_at(10, 9, 1)])
@@ -77,7 +78,7 @@ test "records that come later are unplaced, and undoing an earlier move keeps th
 }
 
 test "a desk with no records ignores every move" {
-  var desk = Desk.new([])
+  var desk = Desk.new()
   desk.select_toward(:east)
   desk.select_in_order(1)
   desk.toggle_moving_territory()

@@ -1,5 +1,6 @@
 import random
 import ./app { App }
+import ./fixtures { desk_of }
 import ./grid { Square }
 import ./player { Player, left, right }
 import ./season { Time }
@@ -15,8 +16,8 @@ fn record_at(morning: season.Morning, x: grid.Column) -> Record {
 
 // Records #1 and #2 were heard at once. From west to east they lie in the order #1, #3, #2.
 fn learner_at_desk() -> Player {
-  work = Desk.new([record_at(1, 2), record_at(1, 9), record_at(4, 3)])
-  Player.of(App { ..App.new(1), phase: :sorting(work) })
+  work = desk_of([record_at(1, 2), record_at(1, 9), record_at(4, 3)])
+  Player.of(App { ..App.new(1), desk: work, phase: :sorting })
 }
 
 test "the desk describes the selected record, and draws a line to the one heard with it" {
@@ -30,8 +31,8 @@ test "the desk describes the selected record, and draws a line to the one heard 
 
 test "s draws a line between each pair that was heard at once within six squares" {
   gap = each(6, 7)
-  work = Desk.new([record_at(1, 0), record_at(2, 2), record_at(2, 2 + gap)])
-  var learner = Player.of(App { ..App.new(1), phase: :sorting(work) })
+  work = desk_of([record_at(1, 0), record_at(2, 2), record_at(2, 2 + gap)])
+  var learner = Player.of(App { ..App.new(1), desk: work, phase: :sorting })
   expect learner.press("s").contains("⠤") == (gap == 6)
   expect not learner.press("s").contains("⠤")
 }
@@ -97,7 +98,7 @@ const most_stops = 12 * season.mornings
 
 // Each stop hears the whole crowd, and all of its songs are plotted on one far square.
 fn crowded_desk(crowd: Size, stops: Size) -> Desk {
-  Desk.new(List.filled_by(crowd * stops, index => {
+  desk_of(List.filled_by(crowd * stops, index => {
     stop = index / crowd
     Record {
       time: Time { morning: 1 + stop / 12, minute: 10 * (stop % 12) },
@@ -128,14 +129,14 @@ test "the desk cuts off nothing and names each rival, however many birds sang at
   }
 
   while work.selected != last_stop { work.select_in_order(-1) }
-  var learner = Player.of(App { ..App.new(1), phase: :sorting(work) })
+  var learner = Player.of(App { ..App.new(1), desk: work, phase: :sorting })
 
   // These records aren't the survey's, so one is unplaced before Enter to stay at the desk.
   for key in ["", "w", "b", "\t", "x", "\x7f", "\r"] {
     screen = learner.press(key)
     expect not screen.contains("…")
 
-    :sorting(now) = learner.state.phase else panic("the map is unfinished")
+    now = learner.desk()
     selected = now.selected else panic("there are records")
     var expected = List<Text>()
     for index, record in now.records {

@@ -1,11 +1,12 @@
 // Woods, walks and maps that several modules' tests use.
 import random { Rng }
 import ./birds { Bird }
+import ./desk { Desk }
 import ./grid { Square }
 import ./grouping { Grouping, Placement }
 import ./review { Review }
 import ./scenery { Scenery }
-import ./survey { Survey }
+import ./survey { Record, Survey }
 import ./wood { Wood }
 
 // Starts a survey of birds that each have one perch, in the same row as the west gate.
@@ -47,6 +48,14 @@ pub fn full_survey(seed: u32) -> Survey {
     if walks.is_last_morning() { return walks }
     walks.next_morning()
   }
+}
+
+// Opens a desk on which none of these records has been placed.
+pub fn desk_of(records: [Record]) -> Desk {
+  var work = Desk.new()
+  work.add_records(records)
+  work.open()
+  work
 }
 
 // Reviews the map that `choose` makes, given each record's position and its real singer. A record

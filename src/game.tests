@@ -46,14 +46,11 @@ fn expect_rivals_apart(work: Desk) {
 test "no keys break a walk or the desk" (seed: u32, starts_at_desk: Bool, choices: List<u8>) {
   set_time_limit(120s)
   var learner = Player.of(App.new(seed))
-  if starts_at_desk {
-    learner.state.survey = full_survey(seed)
-    learner.state.phase = :sorting(Desk.new(learner.state.survey.records))
-  }
+  if starts_at_desk { learner = Player.after_walks(seed, full_survey(seed)) }
 
   for choice in choices {
     expect_whole(learner.press(keys[choice % keys.size]))
-    if learner.state.phase is :sorting(work) { expect_rivals_apart(work) }
+    expect_rivals_apart(learner.state.desk)
   }
 }
 
@@ -71,9 +68,9 @@ test "no key throws away the walks or the map before it's handed in" {
     _ = trial.press(key)
     expect not trial.session.has_quit()
     expect trial.state.survey.records.first_items(records.size) == records
-    expect (trial.state.phase is :sorting(_)) == is_at_desk
-    if trial.state.phase is :sorting(work) {
-      expect work.grouping.records_in(:aside).size == match key.lower_ascii() {
+    expect (trial.state.phase is :sorting) == is_at_desk
+    if trial.state.phase is :sorting {
+      expect trial.desk().grouping.records_in(:aside).size == match key.lower_ascii() {
         "u" => 2
         "x" => 4
         else => 3

@@ -3,6 +3,8 @@ import extra/term_ui as ui
 import extra/tui { Frame }
 import ./app { App, WoodNumber }
 import ./desk { Desk }
+import ./fixtures { desk_of }
+import ./survey { Survey }
 import ./view
 
 pub const up = "\x1b[A"
@@ -37,9 +39,13 @@ pub fn Player.after_short_survey(wood: WoodNumber) -> Player {
   learner
 }
 
+pub fn Player.after_walks(wood: WoodNumber, walks: Survey) -> Player {
+  Player.of(App { number: wood, survey: walks, desk: desk_of(walks.records), phase: :sorting })
+}
+
 pub fn Player.desk(self) -> Desk {
-  :sorting(work) = @state.phase else panic("she's at the desk")
-  work
+  expect @state.phase is :sorting
+  @state.desk
 }
 
 // Presses Tab until this record is selected.

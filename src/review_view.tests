@@ -1,5 +1,4 @@
 import ./app { App }
-import ./desk { Desk }
 import ./fixtures { full_survey, review_of }
 import ./player { Player, down, left, right }
 
@@ -48,8 +47,7 @@ test "a split's page goes through each record behind it, and shows where that wa
 
 test "handing in a finished map opens the review, and n and y start another wood" {
   walks = full_survey(3)
-  var learner =
-    Player.of(App { number: 3, survey: walks, phase: :sorting(Desk.new(walks.records)) })
+  var learner = Player.after_walks(3, walks)
   expect learner.press("x".repeat(walks.records.size) + "\r").contains("You counted 0 territories")
   Random.below.answer_next(41)
   screen = learner.press("ny")

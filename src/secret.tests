@@ -38,11 +38,16 @@ fn Twins.expect_alike(edit self) {
 
 fn Twins.press(edit self, key: Str) {
   stops = @real.state.survey.stops.size
+  var desk = copy @other.state.desk
   _ = @real.press(key)
   _ = @other.press(key)
 
   // Each has heard its own birds, so the other's records have to be brought back into line.
-  if @real.state.survey.stops.size > stops { @recast() }
+  if @real.state.survey.stops.size > stops {
+    @recast()
+    desk.add_records(@other.state.survey.records[desk.records.size..])
+    @other.state.desk = desk
+  }
 
   expect @real.session.has_quit() == @other.session.has_quit()
   if @real.state.phase is :reviewing(_) {

@@ -1,7 +1,5 @@
 // Sorts drawn surveys by pressing keys, and compares the desk with a plain list of placements.
 import random
-import ./app { App }
-import ./desk { Desk }
 import ./fixtures { random_survey }
 import ./grouping { Placement }
 import ./player { Player, right }
@@ -33,7 +31,7 @@ test "the keys move just the records that they should" (seed: u32, length: u8) {
   var rng = random.new(seed)
   walks = random_survey(seed, edit rng)
   records = walks.records
-  var learner = Player.of(App { number: seed, survey: walks, phase: :sorting(Desk.new(records)) })
+  var learner = Player.after_walks(seed, walks)
 
   // The last of these is the map now, and undoing takes it off.
   var maps: List<List<Placement>> = [List.filled(records.size, Placement.unplaced)]

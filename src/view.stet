@@ -35,8 +35,8 @@ fn screen(edit state: App) {
 
   match edit state.phase {
     :walking => walk_view.show(edit state)
-    :sorting(work) => {
-      desk_view.show(edit work, state.survey.scenery(), edit state.shows_close_pairs)
+    :sorting => {
+      desk_view.show(edit state.desk, state.survey.scenery(), edit state.shows_close_pairs)
 
       // This returns, so that no dialog can leave the review in the run that opens it.
       if ui.is_pressed(:enter) { return state.hand_in() }
