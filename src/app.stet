@@ -7,7 +7,9 @@ import ./survey { Heading, Survey }
 // The same number always gives the same wood.
 pub type WoodNumber = u32
 
-pub type Phase = walking | sorting | reviewing(Review)
+// She's `visiting` at the desk in the middle of a walk, and `sorting` there once the walks are
+// over.
+pub type Phase = walking | visiting | sorting | reviewing(Review)
 
 pub type Dialog = help | quit | end_morning | new_wood
 
@@ -49,6 +51,16 @@ pub fn App.listen(edit self) {
   @desk.add_records(@survey.records[known..])
 }
 
+pub fn App.visit_desk(edit self) {
+  @phase = :visiting
+  @desk.visit()
+}
+
+pub fn App.resume_walk(edit self) {
+  @phase = :walking
+  @desk.clear_prompt()
+}
+
 // Asks first if there's still time for a stop.
 pub fn App.try_end_morning(edit self) {
   if @survey.has_time() { @dialog = :end_morning } else { @end_morning() }
@@ -65,7 +77,7 @@ pub fn App.end_morning(edit self) {
 
   if @survey.is_last_morning() {
     @phase = :sorting
-    @desk.open()
+    @desk.open_after_walks()
   } else {
     @survey.next_morning()
   }
@@ -82,6 +94,7 @@ pub fn App.hand_in(edit self) {
   claim if (old self).is_in_step() { @is_in_step() }
   claim identical(@survey, old @survey)
 
+  if @phase is :visiting { @desk.refuse_as_too_early() }
   if @phase is :sorting and @desk.hand_in() is some(answer) {
     @phase = :reviewing(Review.new(@survey, answer))
   }

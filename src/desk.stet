@@ -3,7 +3,7 @@ import ./grid { Square }
 import ./grouping { Answer, Grouping, HeardAtOnce, Placement, adds_only_unplaced }
 import ./survey { Heading, Record, are_times_of }
 
-pub type Refusal = heard_at_once(HeardAtOnce) | unfinished
+pub type Refusal = heard_at_once(HeardAtOnce) | unfinished | too_early
 
 // The map before a move. It has just the records that had been heard by then.
 type Snapshot { grouping: Grouping, selected: Size }
@@ -18,6 +18,8 @@ pub type Desk {
   // The next placement is for all of the selected record's territory.
   pub readonly is_moving_territory: Bool = false,
   history: List<Frozen<Snapshot>> = [],
+  // How many records there were at her last visit, if she has made one.
+  seen_count: Size? = none,
 }
   // The grouping goes by the times of these same records, and so does any that undoing brings back.
   claim are_times_of(@grouping.times, @records)
@@ -55,8 +57,16 @@ pub fn Desk.add_records(edit self, heard: [Record]) {
   if @selected is none and not @records.is_empty() { @selected = 0 }
 }
 
-// Starts from the north-west corner.
-pub fn Desk.open(edit self) {
+// Selects the first record that has come since her last visit.
+pub fn Desk.visit(edit self) {
+  first_new = @seen_count else 0
+  @seen_count = @records.size
+  if first_new < @records.size { @select(first_new) }
+}
+
+// If she has left all of the sorting until now, it starts from the north-west corner.
+pub fn Desk.open_after_walks(edit self) {
+  if @seen_count is not none { return @visit() }
   corner = @records.find_min_by(record => record.plotted.x + record.plotted.y)
   if corner is some(index) { @select(index) }
 }
@@ -190,6 +200,17 @@ pub fn Desk.hand_in(edit self) -> Answer? {
   none
 }
 
+pub fn Desk.refuse_as_too_early(edit self) {
+  @clear_prompt()
+  @refusal = :too_early
+}
+
+// Takes down a refusal, and stops waiting for a letter.
+pub fn Desk.clear_prompt(edit self) {
+  @refusal = none
+  @is_moving_territory = false
+}
+
 fn Desk.select_unplaced_near(edit self, square: Square) {
   nearest = @best_record(index => {
     is_unplaced = @grouping.placements[index] is :unplaced
@@ -203,8 +224,7 @@ fn Desk.select(edit self, index: Size) {
   proved require index < @records.size
 
   @selected = index
-  @refusal = none
-  @is_moving_territory = false
+  @clear_prompt()
 }
 
 // Returns the record that costs least, among those that have a cost.

@@ -15,11 +15,12 @@ const faint_link_color = Color.numbered(136)
 // clutter.
 const close_pair_reach = 6
 
-pub fn show(edit work: Desk, land: Scenery, edit shows_close_pairs: Bool) {
+// `is_visit` is true until the walks are over.
+pub fn show(edit work: Desk, land: Scenery, is_visit: Bool, edit shows_close_pairs: Bool) {
   title = "Which records are the same bird?"
   count = "Your count: {work.grouping.letters().size}"
   layout.map_and_panel(title, map(work, land, shows_close_pairs), count, () => territory_list(work))
-  layout.notes(() => notes(work))
+  layout.notes(() => notes(work, is_visit))
   layout.keys([
     ("Tab", "next record"),
     ("Backspace", "unplace"),
@@ -31,7 +32,7 @@ pub fn show(edit work: Desk, land: Scenery, edit shows_close_pairs: Bool) {
     ("a-p", "territory"),
     ("x", "set aside"),
     ("u", "undo"),
-    ("Enter", "hand in"),
+    if is_visit { ("t", "back to the walk") } else { ("Enter", "hand in") },
     ("q", "quit"),
   ])
 
@@ -122,21 +123,23 @@ fn territory_row(work: Desk, letter: Letter) -> List<Run> {
   ]
 }
 
-fn notes(work: Desk) {
-  selected = work.selected else return ui.text("You have no records, so there's nothing to sort.")
-
-  record = work.records[selected]
-  sharing = work.records.count(other => other.plotted == record.plotted) - 1
-  hidden = if sharing > 0 { " It hides {sharing} more." } else { "" }
-  ui.label("{layout.describe(selected, record)}.{hidden}", style: bold)
-  ui.label(rivals_text(work, selected))
+fn notes(work: Desk, is_visit: Bool) {
+  if work.selected is some(selected) {
+    record = work.records[selected]
+    sharing = work.records.count(other => other.plotted == record.plotted) - 1
+    hidden = if sharing > 0 { " It hides {sharing} more." } else { "" }
+    ui.label("{layout.describe(selected, record)}.{hidden}", style: bold)
+    ui.label(rivals_text(work, selected))
+  } else {
+    ui.text("You have no records, so there's nothing to sort.")
+  }
 
   if work.refusal is some(refusal) {
     ui.label(refusal_text(work, refusal), style: layout.warning)
   } else if work.is_moving_territory {
     ui.label("Move its whole territory: a-p joins it to another, and x sets it aside.", style: bold)
-  } else {
-    ui.label(progress(work), style: muted)
+  } else if not work.records.is_empty() {
+    ui.label(progress(work, is_visit), style: muted)
   }
 }
 
@@ -166,14 +169,16 @@ fn refusal_text(work: Desk, refusal: Refusal) -> Text {
       unplaced = work.grouping.records_in(:unplaced).size
       "Not yet: {unplaced.with_noun("record", "records")} still to put in a territory or set aside."
     }
+    :too_early => "Not yet: the walks aren't over."
   }
 }
 
-fn progress(work: Desk) -> Text {
+fn progress(work: Desk, is_visit: Bool) -> Text {
   unplaced = work.grouping.records_in(:unplaced).size
   aside = work.grouping.records_in(:aside).size
   if unplaced == 0 {
-    return "All placed, with {aside} set aside. Press Enter to hand in your map."
+    next = if is_visit { "t to go back to the walk" } else { "Enter to hand in your map" }
+    return "All placed, with {aside} set aside. Press {next}."
   }
 
   "{unplaced} of {work.records.size} still to place, and {aside} set aside."

@@ -54,7 +54,7 @@ pub fn full_survey(seed: u32) -> Survey {
 pub fn desk_of(records: [Record]) -> Desk {
   var work = Desk.new()
   work.add_records(records)
-  work.open()
+  work.open_after_walks()
   work
 }
 

@@ -24,6 +24,7 @@ const keys = [
   "u",
   "w",
   "s",
+  "t",
   "\t",
   "\x7f",
   "?",

@@ -39,12 +39,24 @@ pub fn Player.after_short_survey(wood: WoodNumber) -> Player {
   learner
 }
 
+// Visits the desk after four stops in wood 36, and puts #1 in A, #5 and #8 in B, and #3 and #6 in
+// C.
+pub fn Player.with_first_map() -> Player {
+  var learner = Player.of(App.new(36))
+  _ = learner.press(right.repeat(10) + " ".repeat(4) + "t")
+  learner.place_all("axcxbcxbx")
+  learner
+}
+
+// From that visit, this goes on to hear #10 to #16 on the second morning.
+pub fn second_walk() -> Text { "t\ry " + left.repeat(13) + "  " + left.repeat(2) + " " }
+
 pub fn Player.after_walks(wood: WoodNumber, walks: Survey) -> Player {
   Player.of(App { number: wood, survey: walks, desk: desk_of(walks.records), phase: :sorting })
 }
 
 pub fn Player.desk(self) -> Desk {
-  expect @state.phase is :sorting
+  expect @state.phase is :visiting | :sorting
   @state.desk
 }
 

@@ -35,8 +35,15 @@ fn screen(edit state: App) {
 
   match edit state.phase {
     :walking => walk_view.show(edit state)
-    :sorting => {
-      desk_view.show(edit state.desk, state.survey.scenery(), edit state.shows_close_pairs)
+    :visiting | :sorting => {
+      is_visit = state.phase is :visiting
+      desk_view.show(
+        edit state.desk,
+        state.survey.scenery(),
+        is_visit,
+        edit state.shows_close_pairs,
+      )
+      if is_visit and is_letter_pressed('t') { state.resume_walk() }
 
       // This returns, so that no dialog can leave the review in the run that opens it.
       if ui.is_pressed(:enter) { return state.hand_in() }

@@ -4,7 +4,7 @@ import extra/tui { Color, Style }
 import ./app { App }
 import ./chart { Chart }
 import ./grid
-import ./layout { bold, muted }
+import ./layout { bold, is_letter_pressed, muted }
 import ./season
 import ./survey { Heading, Stop, Survey, heard_at }
 
@@ -15,6 +15,7 @@ const new_record_style = Style { color: :numbered(231), bold: true }
 
 pub fn show(edit state: App) {
   draw(state.survey)
+  if is_letter_pressed('t') { return state.visit_desk() }
   for heading in Heading.all {
     if ui.is_pressed(layout.arrow(heading)) { state.step(heading) }
   }
@@ -41,7 +42,13 @@ fn draw(walks: Survey) {
     )
   })
 
-  layout.keys([("←↑↓→", "walk"), ("Space", "listen"), ("Enter", "end the morning"), ("q", "quit")])
+  layout.keys([
+    ("←↑↓→", "walk"),
+    ("Space", "listen"),
+    ("t", "desk"),
+    ("Enter", "end the morning"),
+    ("q", "quit"),
+  ])
 }
 
 // The ground that has been within earshot of a stop today is lighter than the rest.
