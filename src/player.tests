@@ -1,9 +1,10 @@
 // Plays the program on a screen that has no terminal behind it.
 import extra/term_ui as ui
-import extra/tui { Frame }
+import extra/tui { Frame, Style }
 import ./app { App, WoodNumber }
 import ./desk { Desk }
 import ./fixtures { desk_of }
+import ./grid { Square }
 import ./survey { Survey }
 import ./view
 
@@ -30,6 +31,12 @@ pub fn Player.frame(edit self) -> Frame {
 pub fn Player.press(edit self, keys: Str) -> Text {
   @session.send_keys(keys)
   @frame().text()
+}
+
+// Returns the two characters on a square of the map, each with its style.
+pub fn cells_of(rows: [List<tui.Run>], square: Square) -> List<(Char, Style)> {
+  cells = rows[2 + square.y].flat_map(run => run.text.char_list().map(c => (c, run.style)))
+  copy cells[1 + 2 * square.x..3 + 2 * square.x]
 }
 
 // Walks ten steps east and listens four times, and then ends each morning.

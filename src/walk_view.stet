@@ -3,6 +3,7 @@ import extra/term_ui as ui
 import extra/tui { Color, Style }
 import ./app { App }
 import ./chart { Chart }
+import ./desk { Desk }
 import ./grid
 import ./layout { bold, is_letter_pressed, muted }
 import ./season
@@ -14,7 +15,7 @@ const old_record_style = Style { color: :numbered(246) }
 const new_record_style = Style { color: :numbered(231), bold: true }
 
 pub fn show(edit state: App) {
-  draw(state.survey)
+  draw(state.survey, state.desk)
   if is_letter_pressed('t') { return state.visit_desk() }
   for heading in Heading.all {
     if ui.is_pressed(layout.arrow(heading)) { state.step(heading) }
@@ -24,11 +25,16 @@ pub fn show(edit state: App) {
   if ui.is_pressed(:enter) { state.try_end_morning() }
 }
 
-fn draw(walks: Survey) {
+fn draw(walks: Survey, work: Desk) {
   morning = walks.now.morning
   today = walks.stops.filter(stop => stop.time.morning == morning)
   title = "Morning {morning} of {season.mornings}, {season.date(morning)}"
-  layout.map_and_panel(title, map(walks, today), "Notebook", () => notebook(walks, today))
+  layout.map_and_panel(
+    title,
+    map(walks, work, today),
+    "Notebook",
+    () => notebook(walks, work, today),
+  )
   layout.notes(() => {
     ui.text(latest_news(walks, today), style: bold)
     if not walks.has_time() {
@@ -52,7 +58,7 @@ fn draw(walks: Survey) {
 }
 
 // The ground that has been within earshot of a stop today is lighter than the rest.
-fn map(walks: Survey, today: [Stop]) -> Chart {
+fn map(walks: Survey, work: Desk, today: [Stop]) -> Chart {
   var drawing = Chart.new(square => {
     is_covered = today.any(stop => stop.place.is_within(survey.earshot, square))
     if is_covered { covered_tint } else { chart.paper }
@@ -60,6 +66,9 @@ fn map(walks: Survey, today: [Stop]) -> Chart {
 
   for square in grid.all_squares() { drawing.ground(square, walks.scenery().at(square)) }
   drawing.ring([walks.walker], F64(survey.earshot) + 0.3, earshot_color)
+  for letter in work.grouping.letters() {
+    layout.draw_ring(edit drawing, work.records, work.grouping, letter)
+  }
 
   if today.last() is some(stop) {
     plots = heard_at(walks.records, stop.time).map(index => walks.records[index].plotted)
@@ -68,7 +77,15 @@ fn map(walks: Survey, today: [Stop]) -> Chart {
     }
   }
 
-  for record in walks.records {
+  for index, placement in work.grouping.placements {
+    if placement is not :unplaced {
+      layout.draw_record(edit drawing, work.records[index], placement, Style {})
+    }
+  }
+
+  // As at the desk, an unplaced record goes on top.
+  for index in work.grouping.records_in(:unplaced) {
+    record = work.records[index]
     style = if record.time == today.last()?.time {
       Style { color: layout.link_color, bold: true }
     } else if record.time.morning == walks.now.morning {
@@ -84,11 +101,11 @@ fn map(walks: Survey, today: [Stop]) -> Chart {
   drawing
 }
 
-fn notebook(walks: Survey, today: [Stop]) {
+// With twelve stops, this fills the panel.
+fn notebook(walks: Survey, work: Desk, today: [Stop]) {
   minutes_left = season.morning_minutes - walks.now.minute
   ui.label("{walks.now.clock()}, {minutes_left.with_noun("minute", "minutes")} left", style: bold)
   ui.progress_bar(walks.now.minute, season.morning_minutes)
-  ui.separator()
   for stop in today {
     heard = heard_at(walks.records, stop.time)
     songs = if heard.is_empty() { "silence" } else { "♪".repeat(heard.size) }
@@ -96,6 +113,8 @@ fn notebook(walks: Survey, today: [Stop]) {
   }
 
   ui.spacer()
+  unplaced = work.grouping.records_in(:unplaced).size
+  ui.label("Count: {work.grouping.letters().size}  Unplaced: {unplaced}")
   ui.label("{walks.records.size.with_noun("record", "records")} so far", style: muted)
 }
 
