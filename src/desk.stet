@@ -1,9 +1,13 @@
-// The work at the desk: choosing a record, placing it, and taking that back.
+// The work at the desk: choosing a record, placing it, taking that back, and picking two
+// territories to compare.
 import ./grid { Square }
-import ./grouping { Answer, Grouping, HeardAtOnce, Placement, adds_only_unplaced }
+import ./grouping { Answer, Grouping, HeardAtOnce, Letter, Placement, adds_only_unplaced }
 import ./survey { Heading, Record, are_times_of }
 
 pub type Refusal = heard_at_once(HeardAtOnce) | unfinished | too_early
+
+// Each of these is for the selected record's territory, and needs a second key to finish it.
+pub type Command = move_territory | compare
 
 // The map before a move. It has just the records that had been heard by then.
 type Snapshot { grouping: Grouping, selected: Size }
@@ -15,8 +19,8 @@ pub type Desk {
   pub readonly selected: Size?,
   // Why the last move was refused, if it was.
   pub readonly refusal: Refusal? = none,
-  // The next placement is for all of the selected record's territory.
-  pub readonly is_moving_territory: Bool = false,
+  pub readonly waiting: Command? = none,
+  pub readonly compared: (Letter, Letter)? = none,
   history: List<Frozen<Snapshot>> = [],
   // How many records there were at her last visit, if she has made one.
   seen_count: Size? = none,
@@ -27,9 +31,11 @@ pub type Desk {
     past.grouping.times.is_prefix_of(@grouping.times) and past.selected < @records.size
   }
   claim if @selected is some(index) { index < @records.size } else { @records.is_empty() }
+  // A comparison is always of two different territories that are in use.
+  claim if @compared is some((first, second)) { can_compare(@grouping, first, second) }
   claim every method except [add_records] { @records == old @records }
   // Only placing and undoing move a record, so none is set aside but by the learner.
-  claim every method except [place, undo, add_records] {
+  claim every method except [place, choose, undo, add_records] {
     @grouping == old @grouping and @history == old @history
   }
 
@@ -91,9 +97,47 @@ pub fn Desk.select_in_order(edit self, step: i8) {
 }
 
 pub fn Desk.toggle_moving_territory(edit self) {
-  current = @selected else return
-  @is_moving_territory = not @is_moving_territory and @grouping.placements[current] is :territory(_)
-  @refusal = none
+  was_waiting = @waiting is :move_territory
+  @clear_prompt()
+  if not was_waiting and @selected_letter() is not none { @waiting = :move_territory }
+}
+
+// Ends any comparison, and waits for the other territory of the next one.
+pub fn Desk.start_comparing(edit self) {
+  @compared = none
+  @clear_prompt()
+  if @selected_letter() is not none { @waiting = :compare }
+}
+
+pub fn Desk.cancel_comparing(edit self) {
+  if @waiting is :compare { @waiting = none }
+}
+
+// A territory's letter says what to compare with if that's being asked, and otherwise where to
+// move.
+pub fn Desk.choose(edit self, letter: Letter) {
+  if @waiting is not :compare { return @place(:territory(letter)) }
+  @waiting = none
+  if @selected_letter() is some(own) and can_compare(@grouping, own, letter) {
+    @compared = (own, letter)
+  }
+}
+
+fn can_compare(map: Grouping, first: Letter, second: Letter) -> Bool {
+  first != second
+    and map.placements.has(:territory(first))
+    and map.placements.has(:territory(second))
+}
+
+// A comparison ends when either territory is emptied.
+fn still_comparable(compared: (Letter, Letter)?, map: Grouping) -> (Letter, Letter)? {
+  (first, second) = try compared
+  if can_compare(map, first, second) { compared } else { none }
+}
+
+pub fn Desk.selected_letter(self) -> Letter? {
+  :territory(letter) = @grouping.placements[try @selected] else return none
+  letter
 }
 
 // After a record is placed for the first time, the nearest one that's still unplaced is selected.
@@ -124,13 +168,14 @@ pub fn Desk.place(edit self, target: Placement) {
   current = @selected else return
   before = @grouping
   was = before.placements[current]
-  is_whole = @is_moving_territory
+  is_whole = @waiting is :move_territory
   @select(current)
+  var after = copy before
   {
     if is_whole and was is :territory(letter) {
-      @grouping.move_territory(letter, target)
+      after.move_territory(letter, target)
     } else {
-      @grouping.place(current, target)
+      after.place(current, target)
     }
   } catch pair {
     @refusal = :heard_at_once(pair)
@@ -139,6 +184,8 @@ pub fn Desk.place(edit self, target: Placement) {
 
   if was == target { return }
   @history.push(Frozen.of(Snapshot { grouping: before, selected: current }))
+  @grouping = after
+  @compared = still_comparable(@compared, @grouping)
   if was is :unplaced { @select_unplaced_near(@records[current].plotted) }
 }
 
@@ -146,8 +193,9 @@ pub fn Desk.place(edit self, target: Placement) {
 spec fn Desk.placement_after(self, record: Size, target: Placement) -> Placement? {
   was = try @grouping.placements.get(record)
   current = @selected else return was
-  goes_along =
-    @is_moving_territory and was is :territory(_) and @grouping.placements.get(current) == was
+  goes_along = @waiting is :move_territory
+    and was is :territory(_)
+    and @grouping.placements.get(current) == was
   if record == current or goes_along { target } else { was }
 }
 
@@ -181,6 +229,7 @@ pub fn Desk.undo(edit self) {
   var restored = copy snapshot.grouping
   restored.add_unplaced(@grouping.times[restored.times.size..])
   @grouping = restored
+  @compared = still_comparable(@compared, @grouping)
   @select(snapshot.selected)
 }
 
@@ -208,7 +257,7 @@ pub fn Desk.refuse_as_too_early(edit self) {
 // Takes down a refusal, and stops waiting for a letter.
 pub fn Desk.clear_prompt(edit self) {
   @refusal = none
-  @is_moving_territory = false
+  @waiting = none
 }
 
 fn Desk.select_unplaced_near(edit self, square: Square) {

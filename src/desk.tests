@@ -58,7 +58,7 @@ test "a whole territory moves in one step, and comes back in one" {
   for target in [a, a, b, b] { desk.place(target) }
   desk.toggle_moving_territory()
   desk.place(:aside)
-  expect desk.grouping.placements == [a, :aside, :aside, a] and not desk.is_moving_territory
+  expect desk.grouping.placements == [a, :aside, :aside, a] and desk.waiting is none
   desk.undo()
   expect desk.grouping.placements == [a, b, b, a]
 }

@@ -1,13 +1,13 @@
 // The screen for sorting records into territories. It's given no way to learn who sang.
 import extra/term_ui as ui
-import extra/tui { Color, Run, Style }
+import extra/tui { Color, Key, Mods, Run, Style }
 import ./chart { Chart }
-import ./desk { Desk, Refusal }
+import ./desk { Command, Desk, Refusal }
 import ./grouping { Letter, letter_name }
 import ./layout { bold, is_letter_pressed, muted, name_with_territory, record_name }
 import ./scenery { Scenery }
 import ./season
-import ./survey { Heading, heard_at }
+import ./survey { Heading, Stop, heard_at }
 
 const faint_link_color = Color.numbered(136)
 
@@ -16,16 +16,29 @@ const faint_link_color = Color.numbered(136)
 const close_pair_reach = 6
 
 // `is_visit` is true until the walks are over.
-pub fn show(edit work: Desk, land: Scenery, is_visit: Bool, edit shows_close_pairs: Bool) {
+pub fn show(
+  edit work: Desk,
+  land: Scenery,
+  stops: [Stop],
+  is_visit: Bool,
+  edit shows_close_pairs: Bool,
+) {
   title = "Which records are the same bird?"
   count = "Your count: {work.grouping.letters().size}"
-  layout.map_and_panel(title, map(work, land, shows_close_pairs), count, () => territory_list(work))
+  layout.map_and_panel(
+    title,
+    map(work, land, shows_close_pairs),
+    count,
+    layout.comparison_text(work, stops),
+    () => territory_list(work),
+  )
   layout.notes(() => notes(work, is_visit))
   layout.keys([
-    ("Tab", "next record"),
+    ("Tab", "next"),
     ("Backspace", "unplace"),
     ("w", "whole territory"),
-    ("s", "show close pairs"),
+    ("s", "close pairs"),
+    ("v", "compare"),
   ])
   layout.keys([
     ("←↑↓→", "select"),
@@ -36,12 +49,18 @@ pub fn show(edit work: Desk, land: Scenery, is_visit: Bool, edit shows_close_pai
     ("q", "quit"),
   ])
 
+  // This sees even the keys that do nothing at the desk, and passes each one on.
+  ui.intercept_keys(event => {
+    if event is :key(key, mods) and not names_territory(key, mods) { work.cancel_comparing() }
+    false
+  })
+
   for heading in Heading.all {
     if ui.is_pressed(layout.arrow(heading)) { work.select_toward(heading) }
   }
 
   for letter in 0..grouping.letter_count {
-    if is_letter_pressed(letter_name(letter)) { work.place(:territory(letter)) }
+    if is_letter_pressed(letter_name(letter)) { work.choose(letter) }
   }
 
   if ui.is_pressed(:tab) { work.select_in_order(1) }
@@ -49,8 +68,13 @@ pub fn show(edit work: Desk, land: Scenery, is_visit: Bool, edit shows_close_pai
   if is_letter_pressed('x') { work.place(:aside) }
   if ui.is_pressed(:backspace) { work.place(:unplaced) }
   if is_letter_pressed('w') { work.toggle_moving_territory() }
+  if is_letter_pressed('v') { work.start_comparing() }
   if is_letter_pressed('u') { work.undo() }
   if is_letter_pressed('s') { shows_close_pairs = not shows_close_pairs }
+}
+
+fn names_territory(key: Key, mods: Mods) -> Bool {
+  mods is :plain and key is :char('a'..='p' | 'A'..='P')
 }
 
 fn map(work: Desk, land: Scenery, shows_close_pairs: Bool) -> Chart {
@@ -136,11 +160,16 @@ fn notes(work: Desk, is_visit: Bool) {
 
   if work.refusal is some(refusal) {
     ui.label(refusal_text(work, refusal), style: layout.warning)
-  } else if work.is_moving_territory {
-    ui.label("Move its whole territory: a-p joins it to another, and x sets it aside.", style: bold)
+  } else if work.waiting is some(command) {
+    ui.label(prompt(command), style: bold)
   } else if not work.records.is_empty() {
     ui.label(progress(work, is_visit), style: muted)
   }
+}
+
+table prompt(command: Command) -> Str {
+  :move_territory => "Move its whole territory: a-p joins it to another, and x sets it aside."
+  :compare        => "Compare its territory with another: press a-p, or Escape for none."
 }
 
 // This has one row, so a crowded stop gets shorter wording, which has room for all of a wood's

@@ -25,6 +25,7 @@ const keys = [
   "w",
   "s",
   "t",
+  "v",
   "\t",
   "\x7f",
   "?",

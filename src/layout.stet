@@ -2,10 +2,12 @@
 import extra/term_ui as ui
 import extra/tui { Color, Key, Run, Style }
 import ./chart { Chart }
+import ./comparison
+import ./desk { Desk }
 import ./grid
 import ./grouping { Grouping, Letter, Placement, letter_name }
 import ./scenery { Scenery }
-import ./survey { Heading, Record }
+import ./survey { Heading, Record, Stop }
 
 // The room that a screen needs.
 pub const columns = 80
@@ -40,10 +42,18 @@ pub fn is_letter_pressed(letter: Char) -> Bool {
   ui.is_pressed(:char(letter.lower_ascii())) or ui.is_pressed(:char(letter.upper_ascii()))
 }
 
-pub fn map_and_panel(title: Str, map: Chart, panel_title: Str, children: fn()) {
+// A caption is written over the bottom border, since the notes have no row to spare.
+pub fn map_and_panel(
+  title: Str,
+  map: Chart,
+  panel_title: Str,
+  caption: Text? = none,
+  children: fn(),
+) {
   ui.row(height: :fixed(chart.height + 2), () => {
     ui.panel(title, width: :fixed(chart.width + 2), () => {
       ui.canvas((edit frame) => frame.put_frame(0, 0, map.frame))
+      if caption is some(text) { ui.overlay(:below, () => ui.label(" {text} ", style: bold)) }
     })
 
     ui.panel(panel_title, width: :fixed(columns - chart.width - 2), children: children)
@@ -76,6 +86,15 @@ pub fn name_with_territory(sorted: Grouping, index: Size) -> Text {
 pub fn describe(index: Size, record: Record) -> Text {
   time = "morning {record.time.morning} at {record.time.clock()}"
   "Record {record_name(index)}, {time}, about {record.heard_from.meters_to(record.plotted)} m away"
+}
+
+pub fn comparison_text(work: Desk, stops: [Stop]) -> Text? {
+  (first, second) = try work.compared
+  (one, other) = (letter_name(first), letter_name(second))
+  tally = comparison.tally(work, first, second, stops)
+  if tally.stops() == 0 { return "{one} and {other}: no stops to go by." }
+  "{one} and {other} over {tally.stops().with_noun("stop", "stops")}: at once {tally.at_once}, "
+    + "only {one} {tally.only_first}, only {other} {tally.only_second}, neither {tally.neither}."
 }
 
 pub fn letter_color(letter: Letter) -> Color { :numbered(letter_colors[letter]) }

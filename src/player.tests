@@ -82,6 +82,11 @@ pub fn Player.place_all(edit self, placements: Str) {
   }
 }
 
+pub fn Player.press_on(edit self, record: Size, keys: Str) -> Text {
+  @select(record)
+  @press(keys)
+}
+
 pub fn Player.turn_to(edit self, title: Str) {
   for _ in 0..12 {
     if @press(right).lines()[1].contains(title) { return }

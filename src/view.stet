@@ -40,6 +40,7 @@ fn screen(edit state: App) {
       desk_view.show(
         edit state.desk,
         state.survey.scenery(),
+        state.survey.stops,
         is_visit,
         edit state.shows_close_pairs,
       )

@@ -33,6 +33,7 @@ fn draw(walks: Survey, work: Desk) {
     title,
     map(walks, work, today),
     "Notebook",
+    layout.comparison_text(work, walks.stops),
     () => notebook(walks, work, today),
   )
   layout.notes(() => {
