@@ -1,5 +1,6 @@
 // Compares territories through the screen.
-import ./player { Player, second_walk }
+import ./grid { Square }
+import ./player { Player, cells_of, left, right, second_walk, up }
 import ./app
 
 const a_and_b = "A and B over 4 stops: at once 0, only A 1, only B 2, neither 1."
@@ -74,6 +75,47 @@ test "a comparison stays up on the next morning, and leaves out stops that she h
   expect learner.press("t").contains(a_and_b)
 }
 
+test "a spot reaches exactly 140 m from the farthest record" {
+  var learner = comparing_a_with_b()
+  screen = learner.press("t\ry" + left.repeat(13))
+  expect screen.contains(a_and_b) and not screen.contains("Both are in earshot")
+  expect screen.contains("Listen on a blue square")
+  expect learner.press(up).contains("Both are in earshot here.")
+}
+
+test "the spots stand out from the ground covered today, and go with the comparison" {
+  var learner = comparing_a_with_b()
+  expect learner.press("t").contains("Both are in earshot here.")
+  rows = learner.frame().runs()
+
+  // These are a spot and another square, within today's earshot and then beyond it.
+  squares = [(9, 3), (14, 8), (4, 2), (22, 8)].map(((x, y)) => Square { x, y })
+  cells = squares.map(square => cells_of(rows, square)[0])
+  expect cells.map(cell => cell.0 == '░') == [true, false, true, false]
+  expect Set.of(cells.map(cell => "{cell.1.background}")).size == 4
+
+  screen = learner.press("tvt")
+  expect cells_of(learner.frame().runs(), squares[0])[0].0 != '░'
+  expect not screen.contains("both in earshot") and not screen.contains("Both are")
+}
+
+test "the walk has room for a comparison even when its time has run out" {
+  var learner = with_second_map()
+  _ = learner.press_on(9, "va")
+  expect learner.press("t").contains("No spot has both in earshot.")
+  screen = learner.press(" ".repeat(12))
+  for note in [
+    "D and A",
+    "At 6:",
+    "no time for another stop",
+    "No spot has both",
+    "@ you",
+    "t desk",
+  ] {
+    expect screen.contains(note)
+  }
+}
+
 test "a comparison follows each move and undo" {
   var learner = with_second_map()
   expect learner.press("")
@@ -90,7 +132,7 @@ test "a stop counts if it has a record from a territory that isn't in earshot" {
 
 test "a single stop is called one" {
   var learner = Player.of(app.App.new(36))
-  _ = learner.press(player.right.repeat(10) + " tab")
+  _ = learner.press(right.repeat(10) + " tab")
   expect learner.press("va")
     .contains("B and A over 1 stop: at once 1, only B 0, only A 0, neither 0.")
 }

@@ -18,6 +18,13 @@ pub fn tally(work: Desk, first: Letter, second: Letter, stops: [Stop]) -> Tally 
   }
 }
 
+// Returns the squares that have both territories in earshot.
+pub fn spots(work: Desk, first: Letter, second: Letter) -> List<Square> {
+  grid.all_squares().filter(square => {
+    is_in_earshot(work, first, square) and is_in_earshot(work, second, square)
+  })
+}
+
 // Says whether each territory has a record from this stop, or returns none if it doesn't count.
 fn outcome(work: Desk, first: Letter, second: Letter, stop: Stop) -> (Bool, Bool)? {
   first_sang = has_record_from(work, :territory(first), stop)

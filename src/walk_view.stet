@@ -3,16 +3,28 @@ import extra/term_ui as ui
 import extra/tui { Color, Style }
 import ./app { App }
 import ./chart { Chart }
+import ./comparison
 import ./desk { Desk }
-import ./grid
+import ./grid { Square }
 import ./layout { bold, is_letter_pressed, muted }
 import ./season
 import ./survey { Heading, Stop, Survey, heard_at }
 
-const covered_tint = Color.numbered(236)
+// A spot has both of the compared territories in earshot. Its mark shows even without colors.
+const spot_mark = "░░"
+const spot_style = Style { color: :numbered(26) }
+
 const earshot_color = Color.numbered(241)
 const old_record_style = Style { color: :numbered(246) }
 const new_record_style = Style { color: :numbered(231), bold: true }
+
+// The ground that has been within earshot of a stop today is lighter than the rest.
+table tint(is_spot: Bool, is_covered: Bool) -> Color {
+  false | false => chart.paper
+  false | true  => Color.numbered(236)
+  true  | false => Color.numbered(17)
+  true  | true  => Color.numbered(19)
+}
 
 pub fn show(edit state: App) {
   draw(state.survey, state.desk)
@@ -28,10 +40,11 @@ pub fn show(edit state: App) {
 fn draw(walks: Survey, work: Desk) {
   morning = walks.now.morning
   today = walks.stops.filter(stop => stop.time.morning == morning)
+  spots = work.compared.map(((first, second)) => comparison.spots(work, first, second))
   title = "Morning {morning} of {season.mornings}, {season.date(morning)}"
   layout.map_and_panel(
     title,
-    map(walks, work, today),
+    map(walks, work, today, spots else []),
     "Notebook",
     layout.comparison_text(work, walks.stops),
     () => notebook(walks, work, today),
@@ -42,6 +55,7 @@ fn draw(walks: Survey, work: Desk) {
       ui.text("There's no time for another stop. Press Enter to go on.")
     }
 
+    if spots is some(squares) { ui.label(where_to_listen(squares, walks.walker)) }
     ui.spacer()
     ui.label(
       "@ you, in a ring of earshot   ♪{morning} a song on morning {morning}   ⠤⠤ heard at once",
@@ -58,14 +72,14 @@ fn draw(walks: Survey, work: Desk) {
   ])
 }
 
-// The ground that has been within earshot of a stop today is lighter than the rest.
-fn map(walks: Survey, work: Desk, today: [Stop]) -> Chart {
+fn map(walks: Survey, work: Desk, today: [Stop], spots: [Square]) -> Chart {
   var drawing = Chart.new(square => {
     is_covered = today.any(stop => stop.place.is_within(survey.earshot, square))
-    if is_covered { covered_tint } else { chart.paper }
+    tint(spots.has(square), is_covered)
   })
 
   for square in grid.all_squares() { drawing.ground(square, walks.scenery().at(square)) }
+  for spot in spots { drawing.mark(spot, spot_mark, spot_style) }
   drawing.ring([walks.walker], F64(survey.earshot) + 0.3, earshot_color)
   for letter in work.grouping.letters() {
     layout.draw_ring(edit drawing, work.records, work.grouping, letter)
@@ -117,6 +131,12 @@ fn notebook(walks: Survey, work: Desk, today: [Stop]) {
   unplaced = work.grouping.records_in(:unplaced).size
   ui.label("Count: {work.grouping.letters().size}  Unplaced: {unplaced}")
   ui.label("{walks.records.size.with_noun("record", "records")} so far", style: muted)
+}
+
+fn where_to_listen(spots: [Square], walker: Square) -> Text {
+  if spots.is_empty() { return "No spot has both in earshot." }
+  if spots.has(walker) { return "Both are in earshot here." }
+  "Listen on a blue square, marked {spot_mark}, to have both in earshot."
 }
 
 fn latest_news(walks: Survey, today: [Stop]) -> Text {
