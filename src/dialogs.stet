@@ -1,5 +1,6 @@
 // The instructions, and the questions that are asked before work is thrown away.
 import extra/term_ui as ui
+import extra/tui { Run }
 import ./app { App, Dialog }
 import ./layout { is_letter_pressed }
 import ./season
@@ -13,11 +14,24 @@ const instructions = [
   ),
   (
     "Sort",
-    "Then put each record in a territory by pressing a letter, or set it aside with x. Songs that "
-      + "you heard at once are different birds. Songs that are far apart but never heard at once "
-      + "may be one restless bird. A migrant sings for one morning and is gone, so set it aside.",
+    "Press t to go to the desk and back, in no time. Put each record in a territory by "
+      + "pressing a letter, or set it aside with x. Songs heard at once are different birds, but "
+      + "songs far apart may be one restless bird. A migrant sings for one morning and is gone, "
+      + "so set it aside.",
   ),
-  ("Check", "Hand in your map to see the real territories, and the records behind each mistake."),
+  (
+    "Compare",
+    "At the desk, v and a letter compares the selected territory with that one, and v ends "
+      + "it. Of the stops that cover both, it says at how many they sang at once, only one sang, "
+      + "or neither did. At once means two birds. Never singing at once suggests one bird but "
+      + "doesn't prove it. For more stops, listen on the blue squares, and then place the new "
+      + "records.",
+  ),
+  (
+    "Check",
+    "After the fifth morning, hand in your map to see the real territories, and the records behind "
+      + "each mistake.",
+  ),
 ]
 
 pub fn show(edit state: App, dialog: Dialog) {
@@ -37,11 +51,10 @@ pub fn show(edit state: App, dialog: Dialog) {
 }
 
 fn help(edit state: App) {
-  ui.dialog("help", "How Many Wrens", width: :fixed(72), gap: 1, () => {
+  ui.dialog("help", "How Many Wrens", width: :fixed(layout.columns), gap: 1, () => {
     for (heading, paragraph) in instructions {
       ui.column(padding: (1, 0), () => {
-        ui.label(heading, style: layout.bold)
-        ui.text(paragraph)
+        ui.styled_text([Run { text: "{heading}. ", style: layout.bold }, Run { text: paragraph }])
       })
     }
 

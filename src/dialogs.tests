@@ -7,6 +7,13 @@ test "the instructions fit on the screen, and keep keys from the walk" {
   expect learner.press(" ").contains("120 minutes left") and learner.state.dialog is none
 }
 
+test "the instructions are shown whole, and say how to read a comparison" {
+  var learner = Player.of(App.new(1))
+  words = learner.press("?").replace("│", " ").words().list().join(" ")
+  for (heading, paragraph) in instructions { expect words.contains("{heading}. {paragraph}") }
+  expect words.contains("suggests one bird but doesn't prove it") and words.contains("wood 1")
+}
+
 test "a morning that has time left ends only on y, however long Enter is held" {
   var learner = Player.of(App.new(1))
   expect learner.press(" \r\r\r").contains("You still have 110 minutes.")
