@@ -1,0 +1,211 @@
+// Plays drawn seasons of walks and visits to the desk, beside a slow model of her map and of what
+// she's comparing.
+import random { Rng }
+import ./app { App }
+import ./grid { Square }
+import ./grouping { Letter, Placement, letter_name }
+import ./player { Player, down, left, right, up }
+import ./season
+import ./survey { Record, Stop }
+
+data Model {
+  records: List<Record> = [],
+  stops: List<Stop> = [],
+  map: List<Placement> = [],
+  earlier_maps: List<List<Placement>> = [],
+  compared: (Letter, Letter)? = none,
+  // This is the w or v that's waiting for a letter.
+  waiting: Text? = none,
+}
+
+fn Model.members(self, placement: Placement) -> List<Record> {
+  var members = List<Record>()
+  for index, record in @records {
+    if @map[index] == placement { members.push(record) }
+  }
+
+  members
+}
+
+fn Model.sang(self, placement: Placement, stop: Stop) -> Bool {
+  @members(placement).any(record => record.time == stop.time)
+}
+
+fn Model.in_earshot(self, letter: Letter, square: Square) -> Bool {
+  @members(:territory(letter)).all(record => {
+    (east, south) = (20 * (record.plotted.x - square.x), 20 * (record.plotted.y - square.y))
+    east * east + south * south <= 140 * 140
+  })
+}
+
+fn Model.covers(self, stop: Stop, letter: Letter) -> Bool {
+  @in_earshot(letter, stop.place) or @sang(:territory(letter), stop)
+}
+
+fn Model.comparison(self) -> Text? {
+  (first, second) = try @compared
+  (a, b) = (letter_name(first), letter_name(second))
+  heard = @stops
+    .filter(stop => @covers(stop, first) and @covers(stop, second))
+    .map(stop => (@sang(:territory(first), stop), @sang(:territory(second), stop), stop))
+    .filter(((one, other, stop)) => (one and other) or not @sang(:unplaced, stop))
+    .map(((one, other, _)) => (one, other))
+
+  if heard.is_empty() { return "{a} and {b}: no stops to go by." }
+  counts = [(true, true), (true, false), (false, true), (false, false)].map(
+    kind => heard.count(each => each == kind)
+  )
+  "{a} and {b} over {heard.size} stop{if heard.size == 1 { "" } else { "s" }}: at once {counts[0]}, "
+    + "only {a} {counts[1]}, only {b} {counts[2]}, neither {counts[3]}."
+}
+
+fn Model.is_spot(self, square: Square) -> Bool {
+  @compared is some((first, second)) and @in_earshot(first, square) and @in_earshot(second, square)
+}
+
+fn Model.move(edit self, selected: Size, target: Placement, is_whole: Bool) {
+  var next = copy @map
+  for index, placement in @map {
+    if index == selected or (is_whole and placement == @map[selected]) { next[index] = target }
+  }
+
+  joined = Model { records: @records, map: next }.members(target)
+  is_refused =
+    target is :territory(_) and Set.of(joined.map(record => record.time)).size < joined.size
+  if is_refused or next == @map { return }
+  @earlier_maps.push(@map)
+  @map = next
+}
+
+fn Model.press_at_desk(edit self, key: Str, selected: Size) {
+  (waiting, own) = (@waiting, @map[selected])
+  @waiting = none
+  match key {
+    "a" | "b" | "c" => {
+      letter: Letter = Int(u8(key[0]) - 'a')
+      if waiting != "v" {
+        @move(selected, :territory(letter), waiting == "w")
+      } else if own is :territory(first) and first != letter {
+        @compared = (first, letter)
+      }
+    }
+    "x" => @move(selected, :aside, waiting == "w")
+    "\x7f" => @move(selected, :unplaced, waiting == "w")
+    "u" => if @earlier_maps.pop() is some(map) {
+      @map = map + List.filled(@map.size - map.size, Placement.unplaced)
+    } else if waiting == "w" {
+      @waiting = "w"
+    }
+    "w" => if own is :territory(_) and waiting != "w" { @waiting = "w" }
+    "v" => {
+      @compared = none
+      if own is :territory(_) { @waiting = "v" }
+    }
+    else => {}
+  }
+
+  if @compared is some((first, second))
+      and (@members(:territory(first)).is_empty() or @members(:territory(second)).is_empty()) {
+    @compared = none
+  }
+}
+
+// `walker` takes the same walks as `learner`, but never goes to the desk.
+data Game { learner: Player, walker: Player, model: Model = Model {}, seen: Size = 0, rng: Rng }
+
+fn Game.check(self, screen: Str) {
+  (state, undisturbed) = (@learner.state, @walker.state.survey)
+  expect state.survey.records == undisturbed.records and state.survey.stops == undisturbed.stops
+  expect state.survey.now == undisturbed.now and state.survey.walker == undisturbed.walker
+  expect state.desk.grouping.placements == @model.map
+  expect not screen.contains("…")
+
+  caption = screen.lines()[18]
+  expect if @model.comparison() is some(text) {
+    caption.contains(text)
+  } else {
+    not caption.contains(" and ")
+  }
+}
+
+fn Game.walk(edit self, keys: Str) {
+  _ = @walker.press(keys)
+  screen = @learner.press(keys)
+  walks = @walker.state.survey
+  @model.map.grow_by(walks.records.size - @model.map.size, :unplaced)
+  (@model.records, @model.stops) = (walks.records, walks.stops)
+  @check(screen)
+
+  count = Set.of(@model.map.filter(placement => placement is :territory(_))).size
+  expect screen.contains("Count: {count}  Unplaced: {@model.members(:unplaced).size} ")
+
+  spots = grid.all_squares().filter(square => @model.is_spot(square))
+  is_comparing = @model.compared is not none
+  expect screen.contains("Both are in earshot here.") == spots.has(walks.walker)
+  expect screen.contains("No spot has both in earshot.") == (is_comparing and spots.is_empty())
+
+  // Only a spot is blue, whatever is drawn on it.
+  rows = @learner.frame().runs()
+  square = Square { x: @rng.below(grid.columns), y: @rng.below(grid.rows) }
+  for each in spots.first_items(2) + spots.last_items(2) + [square] {
+    background = player.cells_of(rows, each)[1].1.background
+    expect (background is :numbered(17 | 19)) == spots.has(each)
+  }
+}
+
+// With only three letters, moves are often refused.
+const desk_keys = [
+  "a", "a", "b", "b", "c", "x", "\x7f", "\t", "\t", "u", "w", "v", "va", "vb", "vc", "\r",
+]
+
+fn Game.visit_desk(edit self) {
+  @check(@learner.press("t"))
+  if @seen < @model.records.size { expect @learner.desk().selected == @seen }
+  @seen = @model.records.size
+  for _ in 0..@rng.between(0, 16) {
+    for key in desk_keys[@rng.below(desk_keys.size)].chars {
+      if @learner.desk().selected is some(selected) { @model.press_at_desk("{key}", selected) }
+      screen = @learner.press("{key}")
+      @check(screen)
+      if key == '\r' { expect screen.contains("Not yet: the walks aren't over.") }
+    }
+  }
+
+  @expect_comparison_foretells_join()
+  @check(@learner.press("t"))
+  @model.waiting = none
+}
+
+// This goes by what the desk does, and not by the model.
+fn Game.expect_comparison_foretells_join(self) {
+  (first, second) = @learner.desk().compared else return
+  var trial = copy @learner
+  screen = trial.press("")
+  looks_like_one = screen.contains("at once 0,") or screen.contains("no stops to go by")
+  member = trial.desk().grouping.records_in(:territory(first))[0]
+
+  // Tab cancels any w that's waiting.
+  _ = trial.press("\t")
+  _ = trial.press_on(member, "w{letter_name(second)}")
+  expect trial.desk().grouping.records_in(:territory(first)).is_empty() == looks_like_one
+}
+
+test "all season, her map and her comparison are as the model has them" (seed: u32) {
+  set_time_limit(120s)
+  (learner, walker) = (Player.of(App.new(seed)), Player.of(App.new(seed)))
+  var game = Game { learner, walker, rng: random.new(seed) }
+  for morning in 1..=season.mornings {
+    inward = if morning % 2 == 1 { right } else { left }
+    game.walk(inward.repeat(game.rng.between(4, 14)))
+    for _ in 0..game.rng.between(0, 3) {
+      game.walk([left, right, up, down][game.rng.below(4)].repeat(game.rng.between(0, 4)) + " ")
+      if game.rng.chance(0.5) { game.visit_desk() }
+    }
+
+    if morning < season.mornings { game.walk("\ry") }
+  }
+
+  game.check(game.learner.press("\ry"))
+  expect game.learner.press("\r").contains("The real territories")
+    == not game.model.map.has(:unplaced)
+}
