@@ -39,7 +39,11 @@ test "at the desk, N is a territory" {
 const stages: List<(Text, Text)> = [
   ("", "It's first light"),
   (right.repeat(10) + " ".repeat(4), "9 records so far"),
-  ("\ry".repeat(5), "9 of 9 still to place"),
+  ("t", "t back to the walk"),
+  ("a" + "x".repeat(8) + "bv", "Compare its territory"),
+  ("a", "B and A"),
+  ("t", "B and A"),
+  ("\ry".repeat(5) + "u".repeat(10), "9 of 9 still to place"),
   ("axc" + "x".repeat(6), "All placed"),
   ("pw", "Move its whole territory"),
   ("\r", "The real territories"),

@@ -81,6 +81,25 @@ test "no key throws away the walks or the map before it's handed in" {
   }
 }
 
+test "no key throws away a map that's begun during the walks" {
+  set_time_limit(120s)
+  var learner = Player.with_first_map()
+  is_walking = each(false, true)
+  _ = learner.press_on(0, if is_walking { "vbt" } else { "vb" })
+  for key in player.all_keys() {
+    var trial = copy learner
+    _ = trial.press(key)
+    expect not trial.session.has_quit() and trial.state.phase is :walking | :visiting
+    expect trial.state.survey.records.first_items(9) == learner.state.survey.records
+
+    // At the desk, a key may move #1, which is selected, and u takes back the move of #9.
+    for record, placement in learner.state.desk.grouping.placements {
+      may_move = not is_walking and record == if key is "u" | "U" { 8 } else { 0 }
+      expect may_move or trial.state.desk.grouping.placements[record] == placement
+    }
+  }
+}
+
 test "every page of any map's review fits the screen" (seed: u32, letters: List<grouping.Letter>) {
   set_time_limit(120s)
   walks = full_survey(seed)

@@ -115,6 +115,32 @@ test "nothing marks out a migrant's records, on the walk or at the desk" {
   expect migrants_records(twins.other).size == if are_all_migrants { 9 } else { 0 }
 }
 
+test "nothing about a visit or a comparison marks out a migrant's records" {
+  set_time_limit(120s)
+  var twins = Twins.new(36, each(0.0, 1.0))
+  twins.play(right, times: 10)
+  twins.play(" ", times: 4)
+  twins.play("t")
+  for record, key in "axcxbcxbx".char_list() {
+    while twins.real.desk().selected != record { twins.play("\t") }
+    twins.play("{key}")
+  }
+
+  // Each stage has the keys that lead on to it, and something that it shows.
+  for (keys, shown) in [
+    ("\r", "the walks aren't over"),
+    ("\tv", "Compare its territory"),
+    ("b", "A and B over 4 stops"),
+    ("t", "Both are in earshot here."),
+    (" t", "A and B over"),
+  ] {
+    for key in keys.chars { twins.play("{key}") }
+    expect twins.real.press("").contains(shown)
+    twins.look_around()
+    twins.try_each_key()
+  }
+}
+
 // With only three letters, moves are often refused.
 const desk_keys = [
   up,
@@ -131,8 +157,18 @@ const desk_keys = [
   "w",
   "u",
   "s",
+  "v",
   "\r",
 ]
+
+// Sorts and compares at the desk, and goes back to the walk with whatever that leaves up.
+fn Twins.visit_desk(edit self, edit rng: Rng) {
+  @play("t")
+  for _ in 0..rng.between(0, 10) { @play(desk_keys[rng.below(desk_keys.size)]) }
+  for key in ["\t", "v", ["a", "b"][rng.below(2)]] { @play(key) }
+  @look_around()
+  @play("t")
+}
 
 test "until the map is handed in, no screen depends on who sang" (seed: u32) {
   set_time_limit(120s)
@@ -143,6 +179,7 @@ test "until the map is handed in, no screen depends on who sang" (seed: u32) {
     for _ in 0..rng.between(0, 3) {
       twins.play([inward, inward, up, down][rng.below(4)], times: rng.between(0, 8))
       twins.play(" ", times: if rng.chance(0.1) { 12 } else { 1 })
+      if rng.chance(0.3) { twins.visit_desk(edit rng) }
       twins.look_around()
     }
 
