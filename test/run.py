@@ -1,7 +1,8 @@
 #!/usr/bin/env python3
 """Plays the longest kind of game in the built program, $PROGRAM, on a pseudo-terminal.
 
-It listens for all of every morning, and then places every record.
+It listens for all of every morning, and sorts each morning's records with a comparison up. Then it
+undoes all of that, and places every record again.
 """
 import fcntl
 import os
@@ -14,6 +15,7 @@ import termios
 
 RIGHT, LEFT = "\x1b[C", "\x1b[D"
 REDRAW = "\x0c"
+NO_STOPS = "B and A: no stops to go by."
 
 keyboard, terminal = pty.openpty()
 fcntl.ioctl(terminal, termios.TIOCSWINSZ, struct.pack("4H", 24, 80, 0, 0))
@@ -53,8 +55,15 @@ try:
     for morning in range(1, 6):
         press("\r", f"Morning {morning} of 5")
         press((RIGHT if morning % 2 else LEFT) * 10 + " " * 11, "no time for another stop")
+        if morning == 1:
+            press("ta" + "x" * 100 + "bva", NO_STOPS)
+        else:
+            press("t" + "x" * 100, "All placed")
+        press("t", "Count: 2  Unplaced: 0")
+        press("", NO_STOPS)
 
-    press("\r", "still to place")
+    press("\r", "Press Enter to hand in your map")
+    press("u" * 300, "still to place")
     press("a" + "x" * 300 + "\r", "You counted 1 territory")
     press(RIGHT, "The records behind it")
     press("n", "Start a new wood?")
