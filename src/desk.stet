@@ -209,7 +209,7 @@ spec fn Desk.would_join(self, one: Size, other: Size, target: Placement) -> Bool
     and @placement_after(one, target) == @placement_after(other, target)
 }
 
-spec fn Desk.would_join_rivals(self, target: Placement) -> Bool {
+pub spec fn Desk.would_join_rivals(self, target: Placement) -> Bool {
   any one in 0..@records.size {
     any other in 0..@records.size { @would_join(one, other, target) }
   }

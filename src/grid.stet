@@ -28,9 +28,21 @@ pub fn Square.meters_to(self, other: Square) -> Int {
 }
 
 pub fn all_squares() -> List<Square> {
+  claim every square: Square { result.has(square) }
+
   var squares = List<Square>()
   for y in 0..rows {
-    for x in 0..columns { squares.push(Square { x, y }) }
+    invariant every square: Square {
+      if square.y < y { squares.has(square) }
+    }
+
+    for x in 0..columns {
+      invariant every square: Square {
+        if square.y < y or (square.y == y and square.x < x) { squares.has(square) }
+      }
+
+      squares.push(Square { x, y })
+    }
   }
 
   squares
