@@ -32,12 +32,27 @@ pub type Desk {
   }
   claim if @selected is some(index) { index < @records.size } else { @records.is_empty() }
   // A comparison is always of two different territories that are in use.
-  claim if @compared is some((first, second)) { can_compare(@grouping, first, second) }
+  claim if @compared is some((first, second)) {
+    first != second and are_in_use(@grouping, first, second)
+  }
   claim every method except [add_records] { @records == old @records }
   // Only placing and undoing move a record, so none is set aside but by the learner.
-  claim every method except [place, choose, undo, add_records] {
+  claim every method except [place, undo, add_records] {
     @grouping == old @grouping and @history == old @history
   }
+  // Unless she asks otherwise, a comparison lasts just until one of its territories is emptied.
+  claim every method except [start_comparing, compare_with] {
+    @compared
+      == if old @compared is some((first, second)) and are_in_use(@grouping, first, second) {
+        old @compared
+      } else {
+        none
+      }
+  }
+
+spec fn are_in_use(map: Grouping, first: Letter, second: Letter) -> Bool {
+  map.placements.has(:territory(first)) and map.placements.has(:territory(second))
+}
 
 // Whatever she does at a desk, two records that she heard at once are never in one territory.
 pub proof fn rivals_are_apart(work: Desk, one: Size, other: Size) {
@@ -104,6 +119,8 @@ pub fn Desk.toggle_moving_territory(edit self) {
 
 // Ends any comparison, and waits for the other territory of the next one.
 pub fn Desk.start_comparing(edit self) {
+  claim @compared is none
+
   @compared = none
   @clear_prompt()
   if @selected_letter() is not none { @waiting = :compare }
@@ -113,10 +130,8 @@ pub fn Desk.cancel_comparing(edit self) {
   if @waiting is :compare { @waiting = none }
 }
 
-// A territory's letter says what to compare with if that's being asked, and otherwise where to
-// move.
-pub fn Desk.choose(edit self, letter: Letter) {
-  if @waiting is not :compare { return @place(:territory(letter)) }
+// Compares the selected record's territory with this one, if it's another that's in use.
+pub fn Desk.compare_with(edit self, letter: Letter) {
   @waiting = none
   if @selected_letter() is some(own) and can_compare(@grouping, own, letter) {
     @compared = (own, letter)

@@ -60,7 +60,12 @@ pub fn show(
   }
 
   for letter in 0..grouping.letter_count {
-    if is_letter_pressed(letter_name(letter)) { work.choose(letter) }
+    if not is_letter_pressed(letter_name(letter)) { continue }
+    if work.waiting is :compare {
+      work.compare_with(letter)
+    } else {
+      work.place(:territory(letter))
+    }
   }
 
   if ui.is_pressed(:tab) { work.select_in_order(1) }

@@ -3,6 +3,7 @@ import extra/term_ui as ui
 import ./app { App }
 import ./desk_view
 import ./dialogs
+import ./grouping { adds_only_unplaced }
 import ./layout { is_letter_pressed }
 import ./review_view
 import ./survey
@@ -15,6 +16,27 @@ pub fn show(edit state: App) {
 
   // Who sang is looked up only on the way into the review, so not even for a copy of the game.
   claim if survey.Survey.truth called { state.phase is :reviewing(_) }
+
+  // Work at the desk changes nothing about her walks: not her time, nor the songs still to come.
+  claim if old state.phase is :visiting | :sorting
+      and old state.dialog is not :end_morning | :new_wood {
+    identical(state.survey, old state.survey)
+  }
+
+  // Walking moves no record.
+  claim if old state.phase is :walking and old state.dialog is not :new_wood {
+    adds_only_unplaced(old state.desk.grouping.placements, state.desk.grouping.placements)
+  }
+
+  // A map is handed in only after the last morning, and by then there's no way back to the walk.
+  claim if state.phase is :reviewing(_) { old state.phase is :sorting | :reviewing(_) }
+  claim if state.phase is :sorting and old state.phase is not :sorting {
+    state.survey.is_last_morning()
+  }
+
+  claim if old state.phase is :sorting and old state.dialog is not :new_wood {
+    state.phase is :sorting | :reviewing(_)
+  }
 
   ui.with_size((columns, rows) => {
     if columns >= layout.columns and rows >= layout.rows { return screen(edit state) }
