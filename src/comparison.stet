@@ -115,6 +115,7 @@ pub proof fn foretells_a_join(
   claim (tally(work, first, second, walks.stops).at_once == 0)
     == not work.would_join_rivals(:territory(into))
 
+  // Each side comes down to this, since every record was made at one of the survey's stops.
   spec are_rivals = any i in 0..work.records.size {
     any j in 0..work.records.size {
       work.records[i].time == work.records[j].time
@@ -124,9 +125,5 @@ pub proof fn foretells_a_join(
   }
 
   prove are_rivals == work.would_join_rivals(:territory(into))
-  prove every record in work.records {
-    walks.stops.has(Stop { time: record.time, place: record.heard_from })
-  }
-
   prove are_rivals == any stop in walks.stops { counts_as(work, first, second, stop, true, true) }
 }

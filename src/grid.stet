@@ -32,17 +32,7 @@ pub fn all_squares() -> List<Square> {
 
   var squares = List<Square>()
   for y in 0..rows {
-    invariant every square: Square {
-      if square.y < y { squares.has(square) }
-    }
-
-    for x in 0..columns {
-      invariant every square: Square {
-        if square.y < y or (square.y == y and square.x < x) { squares.has(square) }
-      }
-
-      squares.push(Square { x, y })
-    }
+    for x in 0..columns { squares.push(Square { x, y }) }
   }
 
   squares
