@@ -53,6 +53,10 @@ test "no keys break a walk or the desk" (seed: u32, starts_at_desk: Bool, choice
   for choice in choices {
     expect_whole(learner.press(keys[choice % keys.size]))
     expect_rivals_apart(learner.state.desk)
+
+    // The claims about the keys suppose that these two questions are asked nowhere else.
+    if learner.state.dialog is :end_morning { expect learner.state.phase is :walking }
+    if learner.state.dialog is :new_wood { expect learner.state.phase is :reviewing(_) }
   }
 }
 
