@@ -1,9 +1,10 @@
 # How Many Wrens
 
 A bird survey trainer for the terminal. You walk an invented wood on five spring mornings, and stop
-to listen while songs are plotted at rough positions. Then you sort those records into territories.
-One restless wren is easily counted three times, and a migrant sings for a morning and is gone. When
-you hand in your map you see the real territories, and the records behind each split and merger.
+to listen while songs are plotted at rough positions. You sort those records into territories at your
+desk, which you can visit between stops, so that later walks can settle your doubts. One restless
+wren is easily counted three times, and a migrant sings for a morning and is gone. When you hand in
+your map you see the real territories, and the records behind each split and merger.
 
 ## Running it
 It needs a terminal of at least 80 by 24 that shows Unicode, and looks best with 256 colors.
@@ -16,14 +17,17 @@ It needs a terminal of at least 80 by 24 that shows Unicode, and looks best with
 |-|-|-|
 | Walking | Arrows | Walk 20 m, which takes a minute of the morning's two hours |
 | | Space | Listen for ten minutes, to songs up to 140 m away |
+| | t | Go to the desk, which takes no time |
 | | Enter | End the morning |
 | Sorting | Arrows, Tab, Shift-Tab | Select a record. Lines join it to those heard at once with it |
 | | a to p | Put it in that territory |
 | | x, Backspace | Set it aside, or unplace it |
 | | w, then one of those | Do the same to its whole territory |
 | | s | Show all the close pairs that were heard at once, which mark boundaries |
-| | u | Undo |
-| | Enter | Hand in the map |
+| | v, then a to p | Compare its territory with that one. Another v ends the comparison |
+| | u | Undo, even a move from an earlier visit |
+| | t | Go back to the walk, until the fifth morning has ended |
+| | Enter | Hand in the map, once the fifth morning has ended |
 | Reviewing | Left, Right | Go through the birds, mistakes first |
 | | Up, Down | Go through the records behind this bird's verdict |
 | | n | Start a new wood, after asking |
@@ -34,6 +38,23 @@ to lose. Ctrl-C ends the program at once.
 
 On the map, `♪3` is a song from morning 3. It becomes `A3` in territory A, or `x3` if it's set aside.
 Below the map, `#12 in A` is record 12 in territory A, and a long list shortens that to `#12A`.
+
+## Reading a comparison
+Are A and B two birds, or one restless bird? Select a record of A, and press v and b:
+
+    A and B over 4 stops: at once 0, only A 1, only B 2, neither 1.
+
+That counts the stops that *cover* both, even silent ones. A stop covers a territory if it has a
+record from it, or if the territory is *in earshot*, with all its records plotted within 140 m.
+"Only A" means that A has a record from the stop and B hasn't. A stop with an unplaced record is left
+out until you've placed it, unless both territories already have a record from it.
+
+If they ever sang at once, then they hold two different birds, and the desk won't join them. Never
+singing at once suggests one bird but doesn't prove it, since two neighbors can take turns by chance.
+The more stops there are with only A or only B, the better the sign.
+
+The comparison stays up on the walk, where the blue `░░` squares have both in earshot. Listen there,
+place the new records, and read it again. It ends with v, or when either territory is emptied.
 
 ## What's proved
 **The walks**
@@ -52,12 +73,29 @@ roughly, are only tested.
   if it would break that rule. Then nothing moves, and the refusal holds two such records. A map that
   keeps different birds apart never breaks it.
 - Records start out unplaced. A move changes just the selected record, or just its territory, and
-  undoing brings back the map before the last change. The desk moves a record in no other way.
-- A map can be handed in exactly when each record is in one territory or has been set aside, and
+  undoing brings back the map before the last change, with any later records unplaced. The desk moves
+  a record in no other way, and never drops one.
+- No key at the desk changes your time, your place, your records or the songs to come, and no key on
+  a walk moves a record.
+- A map can be handed in only at the desk that opens on the fifth morning and leads back to no walk.
+  There it can be handed in exactly when each record is in one territory or has been set aside, and
   that's the map that's reviewed.
 
-This stops at the keys. Which move a key makes, which record it selects, and that no key throws away
-an unfinished game or a review without asking, are only tested.
+This stops at the keys. Which move a key makes, which record it selects, that the last desk opens
+only when you end the morning, and that no key throws away an unfinished game or a review without
+asking, are only tested. So is one thing that the last two proofs suppose: that "End the morning?" is
+asked only on a walk, and "Start a new wood?" only in the review.
+
+**Comparing**
+- Each of a tally's four numbers counts exactly the stops that are described above, and the spots are
+  exactly the squares that have both territories in earshot.
+- Over your survey's stops, "at once" is 0 exactly when the desk would let you join the two.
+- A comparison is of two different territories that are in use. Unless you end it or start another,
+  the desk keeps it just until one of them is emptied, and undoing never brings it back. Starting one
+  moves no record.
+
+This stops at the numbers. Which territories your keys compare, and putting the tally and the spots
+on the screen, are only tested.
 
 **The review**
 - Each record goes to the bird that sang it. A territory stands for the bird heard in it on the most
@@ -88,6 +126,8 @@ The other proofs are about calls that return.
 - That the map marks where you stood and where the bird sang, as the line below it says.
 - That each real territory on a page shows its number, whichever record is selected.
 - The desk's keys, against a plain list of placements, and the other screens and keys.
+- Whole seasons of walks and visits, against a slow model of the map, the comparison's words and the
+  spots, and against a player who never goes to the desk.
 - That each letter does the same in either case, on each screen and in each dialog of one game.
 - That the desk names each song heard with the selected one, even if all of a wood's birds sang.
 - That the woods have the right numbers of birds, list the residents first and make a fair lesson.
@@ -103,8 +143,9 @@ The other proofs are about calls that return.
 - **A test**, src/secret.tests, covers those too. It plays two games side by side with the same keys,
   scenery, stops and records, but different birds, songs to come and wood numbers. Until the map is
   handed in, each cell must have the same character, colors and style in both, apart from the wood's
-  number. It compares them after each key of drawn walks and sortings, and with each record selected.
-  At drawn moments it also tries each dialog, a small window and each key that could come next.
+  number. It compares them after each key of drawn walks, visits, comparisons and sortings, and with
+  each record selected. At drawn moments it also tries each dialog, a small window and each key that
+  could come next.
 
 So it isn't proved that the screens keep the secret. A hint that's found in one of those other ways
 would be missed if it needed a rare game, the mouse, a key such as F1 or a window over 80 by 24. Nothing
@@ -116,7 +157,7 @@ as given, and the only hint in them that a proof rules out is in their numbers.
 |-|-|
 | grid, season, scenery, birds, wood | The invented world |
 | survey | The walks and their records |
-| grouping, desk | Sorting records into territories |
+| grouping, desk, comparison | Sorting records into territories, and comparing two of them |
 | accounts, verdict_proofs, review, explain | Comparing the map with the truth |
 | app, main | The state of the program, and starting it |
 | view, walk_view, desk_view, review_view, dialogs, layout, chart | The screens |
