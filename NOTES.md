@@ -1,9 +1,10 @@
 # Notes
 
 ## Open questions about the spec
-- Should the v that ends a comparison also wait for a letter? It does, since the letter after v must
-  never move a record. So v and c goes straight from one comparison to the next, and to place a record
-  just after ending one she first presses another key, such as Escape.
+- What should r do with records that were heard at once? Taken as written, it would put two of them in
+  one territory, against rule 2, which wins. So a record stays unplaced if the one territory that it's
+  near already has a record from its stop. If several unplaced records from one stop are near just the
+  same territory, they all stay, since nothing says which is that bird. Should r place one of them?
 
 ## Rules that must always hold
 1. One bird never sings from two places on the same turn.
@@ -26,6 +27,9 @@
     territories.
 14. Desk work never changes what I hear or my time, and walking never changes a placement.
 15. I can't hand in my map before the walks are over.
+16. r never moves a record that's already in a territory or set aside, never sets one aside, and never
+    changes my count.
+17. After an r that placed anything, one u gives me back exactly the map that I had.
 
 ## Other rules
 - A turn is one stop to listen. All the songs of one stop count as heard at once, and no others do.
@@ -38,8 +42,12 @@
   back a comparison.
 - The walks are over when she ends the fifth morning with Enter, and not when its time runs out.
   Until then, Enter at the desk says "Not yet: the walks aren't over." and selects nothing.
-- Enter, t and v each cancel a waiting w. Any key but a to p cancels a waiting v and acts as usual, so
-  a second v waits again. A refusal doesn't outlast her visit to the desk.
+- Enter, r, t and v each cancel a waiting w. Any key but a to p cancels a waiting v and acts as usual,
+  so the v that ends a comparison also waits for a letter.
+- r says "Placed 3, and left 4 for you.", or "Nothing to place." if nothing was unplaced. That shows
+  where and for as long as a refusal would, but not in red. Neither outlasts her visit to the desk.
+- After r, the lowest-numbered unplaced record is selected, even if r placed nothing. If there's none,
+  the selection stays. Undoing an r selects the record that was selected before it.
 - On the walk, a placed record looks as it does at the desk, even if it's from the last stop. Where
   records share a square, an unplaced one is on top.
 - A comparison is written along the bottom edge of the map, so it hides no refusal or other note.
@@ -70,7 +78,7 @@
   the instructions. In the review, n asks "Start a new wood?". It does nothing in the instructions.
 - A question takes y for yes, and n or Escape for no. Enter is no answer. After a no in the review,
   the same page is shown, with the same record selected.
-- After a record is first placed, the nearest unplaced one is selected.
+- After she first places a record by hand, the nearest unplaced one is selected.
 - There are sixteen letters for territories, which is more than a wood has birds.
 - Setting aside some of a resident's records isn't a mistake. Setting aside all of them is, and so is
   never hearing it. A migrant that was never heard isn't mentioned.
