@@ -4,7 +4,7 @@ import ./grid { Square }
 import ./grouping { Answer, Grouping, HeardAtOnce, Letter, Placement, adds_only_unplaced }
 import ./survey { Heading, Record, are_times_of }
 
-pub type Refusal = heard_at_once(HeardAtOnce) | unfinished | too_early
+pub type Notice = heard_at_once(HeardAtOnce) | unfinished | too_early
 
 // Each of these is for the selected record's territory, and needs a second key to finish it.
 pub type Command = move_territory | compare
@@ -17,8 +17,8 @@ pub type Desk {
   pub readonly grouping: Grouping,
   // This is none only if there are no records.
   pub readonly selected: Size?,
-  // Why the last move was refused, if it was.
-  pub readonly refusal: Refusal? = none,
+  // What the desk has to say about the last move, if anything.
+  pub readonly notice: Notice? = none,
   pub readonly waiting: Command? = none,
   pub readonly compared: (Letter, Letter)? = none,
   history: List<Frozen<Snapshot>> = [],
@@ -163,7 +163,7 @@ pub fn Desk.place(edit self, target: Placement) {
   // moves, and the refusal names two such records.
   claim if (old self).would_join_rivals(target) {
     @grouping == old @grouping
-      and @refusal is some(:heard_at_once(pair))
+      and @notice is some(:heard_at_once(pair))
       and (old self).would_join(pair.record, pair.rival, target)
   } else {
     every record, placement in @grouping.placements {
@@ -193,7 +193,7 @@ pub fn Desk.place(edit self, target: Placement) {
       after.place(current, target)
     }
   } catch pair {
-    @refusal = :heard_at_once(pair)
+    @notice = :heard_at_once(pair)
     return
   }
 
@@ -260,18 +260,18 @@ pub fn Desk.hand_in(edit self) -> Answer? {
     @select_unplaced_near(@records[current].plotted)
   }
 
-  @refusal = :unfinished
+  @notice = :unfinished
   none
 }
 
 pub fn Desk.refuse_as_too_early(edit self) {
   @clear_prompt()
-  @refusal = :too_early
+  @notice = :too_early
 }
 
-// Takes down a refusal, and stops waiting for a letter.
+// Takes down a notice, and stops waiting for a letter.
 pub fn Desk.clear_prompt(edit self) {
-  @refusal = none
+  @notice = none
   @waiting = none
 }
 

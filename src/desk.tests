@@ -48,9 +48,9 @@ test "placing a record moves on to the nearest unplaced one, and undoing comes b
 test "a refused move says why, and leaves nothing to undo" {
   var desk = four_records()
   for _ in 0..4 { desk.place(a) }
-  expect desk.refusal == :heard_at_once(HeardAtOnce { record: 1, rival: 0 }) and desk.selected == 1
+  expect desk.notice == :heard_at_once(HeardAtOnce { record: 1, rival: 0 }) and desk.selected == 1
   desk.undo()
-  expect desk.refusal is none and desk.grouping.records_in(a) == [0, 3]
+  expect desk.notice is none and desk.grouping.records_in(a) == [0, 3]
 }
 
 test "a whole territory moves in one step, and comes back in one" {
@@ -74,7 +74,7 @@ test "records that come later are unplaced, and undoing an earlier move keeps th
 
   // The later two were heard at once, and the map that came back knows it.
   for _ in 0..3 { desk.place(b) }
-  expect desk.refusal == :heard_at_once(HeardAtOnce { record: 2, rival: 1 })
+  expect desk.notice == :heard_at_once(HeardAtOnce { record: 2, rival: 1 })
 }
 
 test "a desk with no records ignores every move" {

@@ -2,7 +2,7 @@
 import extra/term_ui as ui
 import extra/tui { Color, Key, Mods, Run, Style }
 import ./chart { Chart }
-import ./desk { Command, Desk, Refusal }
+import ./desk { Command, Desk, Notice }
 import ./grouping { Letter, letter_name }
 import ./layout { bold, is_letter_pressed, muted, name_with_territory, record_name }
 import ./scenery { Scenery }
@@ -163,8 +163,8 @@ fn notes(work: Desk, is_visit: Bool) {
     ui.text("You have no records, so there's nothing to sort.")
   }
 
-  if work.refusal is some(refusal) {
-    ui.label(refusal_text(work, refusal), style: layout.warning)
+  if work.notice is some(notice) {
+    ui.label(notice_text(work, notice), style: layout.warning)
   } else if work.waiting is some(command) {
     ui.label(prompt(command), style: bold)
   } else if not work.records.is_empty() {
@@ -193,8 +193,8 @@ fn short_name(work: Desk, index: Size) -> Text {
   "{record_name(index)}{letter_name(letter)}"
 }
 
-fn refusal_text(work: Desk, refusal: Refusal) -> Text {
-  match refusal {
+fn notice_text(work: Desk, notice: Notice) -> Text {
+  match notice {
     :heard_at_once(pair) => {
       rival = name_with_territory(work.grouping, pair.rival)
       "No: {record_name(pair.record)} and {rival} were heard at once, so they're different birds."
