@@ -2,9 +2,15 @@
 // territories to compare.
 import ./grid { Square }
 import ./grouping { Answer, Grouping, HeardAtOnce, Letter, Placement, adds_only_unplaced }
+import ./nearness { only_territory_near }
 import ./survey { Heading, Record, are_times_of }
 
-pub type Notice = heard_at_once(HeardAtOnce) | unfinished | too_early
+// The first three are refusals.
+pub type Notice =
+  | heard_at_once(HeardAtOnce)
+  | unfinished
+  | too_early
+  | placed_near(placed: Int, left: Size)
 
 // Each of these is for the selected record's territory, and needs a second key to finish it.
 pub type Command = move_territory | compare
@@ -37,7 +43,7 @@ pub type Desk {
   }
   claim every method except [add_records] { @records == old @records }
   // Only placing and undoing move a record, so none is set aside but by the learner.
-  claim every method except [place, undo, add_records] {
+  claim every method except [place, place_near, undo, add_records] {
     @grouping == old @grouping and @history == old @history
   }
   // Unless she asks otherwise, a comparison lasts just until one of its territories is emptied.
@@ -228,6 +234,24 @@ pub spec fn Desk.would_join_rivals(self, target: Placement) -> Bool {
   any one in 0..@records.size {
     any other in 0..@records.size { @would_join(one, other, target) }
   }
+}
+
+// Puts each unplaced record that's near just one territory in it, as one move. Then the first
+// record that's still unplaced is selected.
+pub fn Desk.place_near(edit self) {
+  before = @grouping
+  proposed = @records.map(record => only_territory_near(record.plotted, @records, before))
+  var after = copy before
+  after.place_proposed(proposed)
+  if after != before and @selected is some(current) {
+    @history.push(Frozen.of(Snapshot { grouping: before, selected: current }))
+    @grouping = after
+  }
+
+  left = @grouping.records_in(:unplaced)
+  if left.first() is some(first) { @select(first) }
+  @waiting = none
+  @notice = :placed_near(before.records_in(:unplaced).size - left.size, left.size)
 }
 
 pub fn Desk.undo(edit self) {

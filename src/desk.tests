@@ -77,12 +77,76 @@ test "records that come later are unplaced, and undoing an earlier move keeps th
   expect desk.notice == :heard_at_once(HeardAtOnce { record: 2, rival: 1 })
 }
 
+// Puts the first records in these places, and leaves the rest unplaced.
+fn desk_with(records: [Record], placements: [Placement]) -> Desk {
+  var desk = desk_of(records)
+  for record, placement in placements {
+    desk.select(record)
+    desk.place(placement)
+  }
+
+  desk
+}
+
+test "a record is near a territory up to exactly 40 m away, in any direction" {
+  (dx, dy) = (each(-3..=3), each(-3..=3))
+  var desk = desk_with([record_at(0, 5, 5), record_at(10, 5 + dx, 5 + dy)], [a])
+  desk.place_near()
+  expect desk.grouping.placements == [a, if dx.abs() + dy.abs() <= 2 { a } else { :unplaced }]
+}
+
+test "a record that's near two territories stays, even if it's on a square of one" {
+  var desk = desk_with([record_at(0, 5, 5), record_at(10, 7, 5), record_at(20, 5, 5)], [a, b])
+  desk.place_near()
+  expect desk.grouping.placements == [a, b, :unplaced] and desk.notice == :placed_near(0, 1)
+}
+
+test "a near record stays out of a territory that has one heard with it, and others go in" {
+  var desk = desk_with([record_at(0, 5, 5), record_at(0, 6, 5), record_at(10, 4, 5)], [a])
+  desk.place_near()
+  expect desk.grouping.placements == [a, :unplaced, a]
+  expect desk.notice == :placed_near(1, 1) and desk.selected == 1
+}
+
+test "near records that were heard at once both stay out of the same territory" {
+  records = [record_at(0, 5, 5), record_at(10, 5, 5), record_at(10, 7, 5), record_at(20, 4, 5)]
+  var desk = desk_with(records, [a])
+  desk.place_near()
+  expect desk.grouping.placements == [a, :unplaced, :unplaced, a]
+  expect desk.notice == :placed_near(1, 2)
+}
+
+test "a record isn't kept out by one heard with it that goes elsewhere, or nowhere" {
+  (x, placement) = each((7, Placement.unplaced), (10, b), (20, Placement.unplaced))
+  records = [record_at(0, 5, 5), record_at(0, 9, 5), record_at(10, 4, 5), record_at(10, x, 5)]
+  var desk = desk_with(records, [a, b])
+  desk.place_near()
+  expect desk.grouping.placements == [a, b, a, placement]
+}
+
+test "a record that's near two territories stays, even if only one of them could take it" {
+  var desk = desk_with([record_at(0, 5, 5), record_at(10, 7, 5), record_at(10, 6, 5)], [a, b])
+  desk.place_near()
+  expect desk.grouping.placements == [a, b, :unplaced]
+}
+
+test "undoing takes back all the near records at once, and brings back the selection" {
+  var desk = desk_with([record_at(0, 5, 5), record_at(10, 6, 5), record_at(20, 4, 5)], [a])
+  desk.select(2)
+  desk.place_near()
+  desk.select(0)
+  expect desk.grouping.placements == [a, a, a]
+  desk.undo()
+  expect desk.grouping.placements == [a, :unplaced, :unplaced] and desk.selected == 2
+}
+
 test "a desk with no records ignores every move" {
   var desk = Desk.new()
   desk.select_toward(:east)
   desk.select_in_order(1)
   desk.toggle_moving_territory()
   desk.place(a)
+  desk.place_near()
   desk.undo()
   expect desk.selected is none and desk.grouping.hand_in() is not none
 }

@@ -164,7 +164,8 @@ fn notes(work: Desk, is_visit: Bool) {
   }
 
   if work.notice is some(notice) {
-    ui.label(notice_text(work, notice), style: layout.warning)
+    style = if notice is :placed_near(_, _) { bold } else { layout.warning }
+    ui.label(notice_text(work, notice), style: style)
   } else if work.waiting is some(command) {
     ui.label(prompt(command), style: bold)
   } else if not work.records.is_empty() {
@@ -204,6 +205,8 @@ fn notice_text(work: Desk, notice: Notice) -> Text {
       "Not yet: {unplaced.with_noun("record", "records")} still to put in a territory or set aside."
     }
     :too_early => "Not yet: the walks aren't over."
+    :placed_near(0, 0) => "Nothing to place."
+    :placed_near(placed, left) => "Placed {placed}, and left {left} for you."
   }
 }
 

@@ -94,13 +94,34 @@ pub fn Grouping.move_territory(edit self, letter: Letter, target: Placement) {
   @placements = @placements.map(was => if was == :territory(letter) { target } else { was })
 }
 
+// Puts each unplaced record in the territory that's proposed for it, unless another record from its
+// turn is there or is proposed for it too. Then nothing says which is that bird, so neither goes
+// in.
+pub fn Grouping.place_proposed(edit self, proposed: [Letter?]) {
+  require proposed.size == @placements.size
+
+  wanted = List.filled_by(@placements.size, record => {
+    was = @placements[record]
+    if was is :unplaced and proposed[record] is some(letter) { :territory(letter) } else { was }
+  })
+
+  @placements = List.filled_by(wanted.size, record => {
+    is_contested = find_rival(@times, wanted, record, wanted[record]) is not none
+    if is_contested { @placements[record] } else { wanted[record] }
+  })
+}
+
 // Returns a record in the target territory that was heard at the same time as this one.
 pub fn Grouping.rival(self, record: Size, target: Placement) -> Size? {
   require record < @placements.size
 
+  find_rival(@times, @placements, record, target)
+}
+
+fn find_rival(times: [Time], placements: [Placement], record: Size, target: Placement) -> Size? {
   if target is not :territory(_) { return none }
-  for other, time in @times {
-    if other != record and time == @times[record] and @placements[other] == target { return other }
+  for other, time in times {
+    if other != record and time == times[record] and placements[other] == target { return other }
   }
 
   none
