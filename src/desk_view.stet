@@ -34,16 +34,16 @@ pub fn show(
   )
   layout.notes(() => notes(work, is_visit))
   layout.keys([
-    ("Tab", "next"),
-    ("Backspace", "unplace"),
-    ("w", "whole territory"),
-    ("s", "close pairs"),
-    ("v", "compare"),
-  ])
-  layout.keys([
-    ("←↑↓→", "select"),
     ("a-p", "territory"),
     ("x", "set aside"),
+    ("Backspace", "unplace"),
+    ("w", "whole territory"),
+    ("r", "place near"),
+  ])
+  layout.keys([
+    ("←↑↓→/Tab", "select"),
+    ("s", "close pairs"),
+    ("v", "compare"),
     ("u", "undo"),
     if is_visit { ("t", "back to the walk") } else { ("Enter", "hand in") },
     ("q", "quit"),
@@ -72,6 +72,7 @@ pub fn show(
   if ui.is_pressed(:tab, mods: :shift) { work.select_in_order(-1) }
   if is_letter_pressed('x') { work.place(:aside) }
   if ui.is_pressed(:backspace) { work.place(:unplaced) }
+  if is_letter_pressed('r') { work.place_near() }
   if is_letter_pressed('w') { work.toggle_moving_territory() }
   if is_letter_pressed('v') { work.start_comparing() }
   if is_letter_pressed('u') { work.undo() }

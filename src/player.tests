@@ -46,11 +46,16 @@ pub fn Player.after_short_survey(wood: WoodNumber) -> Player {
   learner
 }
 
-// Visits the desk after four stops in wood 36, and puts #1 in A, #5 and #8 in B, and #3 and #6 in
-// C.
-pub fn Player.with_first_map() -> Player {
+// Visits the desk after four stops in wood 36, which hear #1 to #9.
+pub fn Player.after_first_walk() -> Player {
   var learner = Player.of(App.new(36))
   _ = learner.press(right.repeat(10) + " ".repeat(4) + "t")
+  learner
+}
+
+// On that visit, this puts #1 in A, #5 and #8 in B, and #3 and #6 in C.
+pub fn Player.with_first_map() -> Player {
+  var learner = Player.after_first_walk()
   learner.place_all("axcxbcxbx")
   learner
 }

@@ -1,0 +1,132 @@
+// Places the near records with r, through the screen.
+import ./app { App }
+import ./grouping { letter_name }
+import ./player { Player, second_walk, up }
+
+// Has a character for each record: its territory, x if it's set aside, or a dot if it's unplaced.
+fn map_of(learner: Player) -> Text {
+  marks: List<Text> = learner.state.desk.grouping.placements.map(placement => match placement {
+    :territory(letter) => "{letter_name(letter)}"
+    :aside => "x"
+    :unplaced => "."
+  })
+
+  marks.join("")
+}
+
+// This is the row on which a refusal is shown.
+fn notice(screen: Str) -> Text { screen.lines()[21].trim() }
+
+const first_map = "AxCxBCxBx"
+
+fn after_second_walk() -> Player {
+  var learner = Player.with_first_map()
+  _ = learner.press(second_walk())
+  learner
+}
+
+test "r places the records that are near one territory, and set-aside ones draw in nothing" {
+  var learner = after_second_walk()
+  expect learner.press("r").contains("Unplaced: 7")
+  screen = learner.press("tr")
+  expect map_of(learner) == first_map + "...CAC."
+  expect notice(screen) == "Placed 3, and left 4 for you."
+  expect screen.contains("Record #10,") and screen.contains("Your count: 3")
+}
+
+test "one u takes back an r, and an r that places nothing leaves nothing to undo" {
+  var learner = after_second_walk()
+  expect notice(learner.press("trr")) == "Placed 0, and left 4 for you."
+  _ = learner.press("u")
+  expect map_of(learner) == first_map + "......."
+}
+
+test "a comparison follows an r, and its undoing" {
+  var learner = after_second_walk()
+  before = "A and C over 4 stops: at once 0, only A 1, only C 2, neither 1."
+  _ = learner.press("trru")
+  expect learner.press_on(0, "vc").contains(before)
+  expect learner.press("r")
+    .contains("A and C over 5 stops: at once 1, only A 1, only C 2, neither 1.")
+  expect learner.press("u").contains(before)
+}
+
+test "the records that one r places draw in no others, but a second r goes further" {
+  var learner = Player.after_first_walk()
+  expect notice(learner.press("r")) == "Placed 0, and left 9 for you."
+  expect notice(learner.press_on(8, "dr")) == "Placed 2, and left 6 for you."
+  expect map_of(learner) == ".D....D.D"
+  expect notice(learner.press("r")) == "Placed 1, and left 5 for you."
+  expect map_of(learner) == ".D.D..D.D"
+}
+
+test "a record that's near two territories is left, even if one is nearer" {
+  var learner = Player.after_first_walk()
+  for (record, key) in [(2, "c"), (3, "d"), (8, "e")] { _ = learner.press_on(record, key) }
+  screen = learner.press("r")
+  expect map_of(learner) == "..CD.C..E"
+  expect notice(screen) == "Placed 1, and left 5 for you." and screen.contains("Record #1,")
+}
+
+test "r cancels a waiting w or v, and the selection stays if nothing is left" {
+  var learner = Player.with_first_map()
+  expect notice(learner.press("r")) == "Nothing to place."
+  _ = learner.press_on(5, "\x7f")
+  screen = learner.press_on(4, each("w", "v") + "r")
+  expect map_of(learner) == first_map
+  expect notice(screen) == "Placed 1, and left 0 for you." and screen.contains("Record #5,")
+  _ = learner.press("a")
+  expect map_of(learner) == "AxCxACxBx"
+}
+
+test "an r with nothing to place cancels a waiting w or v too" {
+  var learner = Player.with_first_map()
+  _ = learner.press_on(4, each("w", "v") + "ra")
+  expect map_of(learner) == "AxCxACxBx"
+}
+
+test "after the walks, a capital R places the same records, and in the review it does nothing" {
+  var learner = after_second_walk()
+  _ = learner.press("\ry".repeat(4) + "R")
+  expect map_of(learner) == first_map + "...CAC."
+  expect notice(learner.press("\r"))
+    == "Not yet: 4 records still to put in a territory or set aside."
+  screen = learner.press_on(9, "dxxx\r")
+  expect screen.contains("You counted 4 territories") and learner.press("r") == screen
+
+  :reviewing(marked) = learner.state.phase else panic("the map was handed in")
+  expect marked.accounts.count(account => account.is_resident) == 5
+  expect marked.accounts[0].verdict() is :split
+  expect marked.birds().filter(bird => marked.accounts[bird].verdict() is :found).sorted() == [1, 4]
+}
+
+test "r has nothing to place at an empty desk" {
+  var learner = Player.of(App.new(36))
+  expect learner.press("tr").contains("Nothing to place.")
+}
+
+test "behind a dialog, r does nothing" {
+  var learner = after_second_walk()
+  _ = learner.press("t" + each("?", "q") + "r\x1b")
+  expect map_of(learner) == first_map + "......."
+}
+
+test "what r says lasts as long as a refusal would" {
+  set_time_limit(120s)
+  var refused = Player.after_first_walk(), told = Player.after_first_walk()
+  (refusal, report) = (notice(refused.press("\r")), notice(told.press("r")))
+  for keys in player.all_keys() + ["tt", "?\r", "qn", up + up] {
+    if keys is "r" | "R" | "\r" { continue }
+    var one = copy refused, other = copy told
+    expect other.press(keys).contains(report) == one.press(keys).contains(refusal)
+  }
+}
+
+test "the desk shows r among its keys, and cuts none of them off" {
+  var learner = Player.with_first_map()
+  (keys, way_out) = each(("", "t back to the walk"), ("t" + "\ry".repeat(5), "Enter hand in"))
+  expect learner.press(keys).lines()[22..].map(line => line.trim()) == [
+    "a-p territory  x set aside  Backspace unplace  w whole territory  r place near",
+    "←↑↓→/Tab select  s close pairs  v compare  u undo  {way_out}  q quit",
+  ]
+}
