@@ -8,16 +8,17 @@ import ./season
 const instructions = [
   (
     "Walk",
-    "You have five spring mornings to find how many wrens hold territories in this wood. Walk with "
-      + "the arrows, and press Space to stop and listen. Each song within earshot is plotted, but "
-      + "only roughly. Try to cover the whole wood, and listen between neighbors.",
+    "You have five spring mornings to count this wood's wren territories. Walk with the arrows, "
+      + "and press Space to listen. Songs in earshot are plotted only roughly. Cover the whole "
+      + "wood, and listen between neighbors.",
   ),
   (
     "Sort",
-    "Press t to go to the desk and back, in no time. Put each record in a territory by "
-      + "pressing a letter, or set it aside with x. Songs heard at once are different birds, but "
-      + "songs far apart may be one restless bird. A migrant sings for one morning and is gone, "
-      + "so set it aside.",
+    "Press t for the desk and back, in no time. A letter puts a record in a territory, and x sets "
+      + "it aside. Songs heard at once are different birds, but songs far apart may be one "
+      + "restless bird. A migrant sings for just one morning, so set it aside. Press r to place "
+      + "each record within 40 m of just one territory, unless that joins songs heard at once. "
+      + "Near doesn't prove the same bird, so check what r did. One u takes it all back.",
   ),
   (
     "Compare",
@@ -27,11 +28,7 @@ const instructions = [
       + "doesn't prove it. For more stops, listen on the blue squares, and then place the new "
       + "records.",
   ),
-  (
-    "Check",
-    "After the fifth morning, hand in your map to see the real territories, and the records behind "
-      + "each mistake.",
-  ),
+  ("Check", "After morning 5, hand in your map to see the real territories."),
 ]
 
 pub fn show(edit state: App, dialog: Dialog) {

@@ -14,6 +14,13 @@ test "the instructions are shown whole, and say how to read a comparison" {
   expect words.contains("suggests one bird but doesn't prove it") and words.contains("wood 1")
 }
 
+test "the instructions explain r, and what it doesn't prove" {
+  var learner = Player.of(App.new(1))
+  screen = learner.press("?")
+  words = screen.replace("│", " ").words().list().join(" ")
+  expect words.contains("Press r to place") and words.contains("Near doesn't prove the same bird")
+}
+
 test "a morning that has time left ends only on y, however long Enter is held" {
   var learner = Player.of(App.new(1))
   expect learner.press(" \r\r\r").contains("You still have 110 minutes.")
