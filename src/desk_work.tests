@@ -2,6 +2,7 @@
 // she's comparing.
 import random { Rng }
 import ./app { App }
+import ./fixtures
 import ./grid { Square }
 import ./grouping { Letter, Placement, letter_name }
 import ./player { Player, down, left, right, up }
@@ -31,11 +32,13 @@ fn Model.sang(self, placement: Placement, stop: Stop) -> Bool {
   @members(placement).any(record => record.time == stop.time)
 }
 
+fn is_within_meters(meters: Int, one: Square, other: Square) -> Bool {
+  (east, south) = (20 * (one.x - other.x), 20 * (one.y - other.y))
+  east * east + south * south <= meters * meters
+}
+
 fn Model.in_earshot(self, letter: Letter, square: Square) -> Bool {
-  @members(:territory(letter)).all(record => {
-    (east, south) = (20 * (record.plotted.x - square.x), 20 * (record.plotted.y - square.y))
-    east * east + south * south <= 140 * 140
-  })
+  @members(:territory(letter)).all(record => is_within_meters(140, record.plotted, square))
 }
 
 fn Model.covers(self, stop: Stop, letter: Letter) -> Bool {
@@ -77,6 +80,30 @@ fn Model.move(edit self, selected: Size, target: Placement, is_whole: Bool) {
   @map = next
 }
 
+fn Model.territories_near(self, record: Record) -> List<Placement> {
+  Set.of(@map.filter(placement => placement is :territory(_))).keys().filter(territory => {
+    @members(territory).any(member => is_within_meters(40, member.plotted, record.plotted))
+  })
+}
+
+fn Model.place_near(edit self) {
+  var wished = copy @map
+  for index, record in @records {
+    if @map[index] is :unplaced and @territories_near(record) is [only] { wished[index] = only }
+  }
+
+  // No territory may come to have two records from one stop.
+  var next = copy @map
+  for index, record in @records {
+    joined = Model { records: @records, map: wished }.members(wished[index])
+    if joined.count(member => member.time == record.time) == 1 { next[index] = wished[index] }
+  }
+
+  if next == @map { return }
+  @earlier_maps.push(@map)
+  @map = next
+}
+
 fn Model.press_at_desk(edit self, key: Str, selected: Size) {
   (waiting, own) = (@waiting, @map[selected])
   @waiting = none
@@ -91,6 +118,7 @@ fn Model.press_at_desk(edit self, key: Str, selected: Size) {
     }
     "x" => @move(selected, :aside, waiting == "w")
     "\x7f" => @move(selected, :unplaced, waiting == "w")
+    "r" => @place_near()
     "u" => if @earlier_maps.pop() is some(map) {
       @map = map + List.filled(@map.size - map.size, Placement.unplaced)
     } else if waiting == "w" {
@@ -155,7 +183,7 @@ fn Game.walk(edit self, keys: Str) {
 
 // With only three letters, moves are often refused.
 const desk_keys = [
-  "a", "a", "b", "b", "c", "x", "\x7f", "\t", "\t", "u", "w", "v", "va", "vb", "vc", "\r",
+  "a", "a", "b", "b", "c", "x", "\x7f", "\t", "\t", "r", "r", "u", "w", "v", "va", "vb", "vc", "\r",
 ]
 
 fn Game.visit_desk(edit self) {
@@ -164,10 +192,17 @@ fn Game.visit_desk(edit self) {
   @seen = @model.records.size
   for _ in 0..@rng.between(0, 16) {
     for key in desk_keys[@rng.below(desk_keys.size)].chars {
-      if @learner.desk().selected is some(selected) { @model.press_at_desk("{key}", selected) }
+      (unplaced, was_selected) = (@model.members(:unplaced).size, @learner.desk().selected)
+      if was_selected is some(selected) { @model.press_at_desk("{key}", selected) }
       screen = @learner.press("{key}")
       @check(screen)
       if key == '\r' { expect screen.contains("Not yet: the walks aren't over.") }
+      if key == 'r' {
+        left_over = @model.members(:unplaced).size
+        report = "Placed {unplaced - left_over}, and left {left_over} for you."
+        expect screen.contains(if unplaced == 0 { "Nothing to place." } else { report })
+        expect @learner.desk().selected == (@model.map.find(:unplaced) else was_selected)
+      }
     }
   }
 
@@ -208,4 +243,28 @@ test "all season, her map and her comparison are as the model has them" (seed: u
   game.check(game.learner.press("\ry"))
   expect game.learner.press("\r").contains("The real territories")
     == not game.model.map.has(:unplaced)
+}
+
+// These records are crowded together, so most are near a territory and many have a rival there.
+test "on a crowded map, r does as the model does, and one u takes it back" (seed: u32) {
+  var rng = random.new(seed)
+  records = List.filled_by(rng.between(1, 24), _ => Record {
+    time: season.Time { morning: rng.between(1, 3), minute: 10 * rng.below(3) },
+    heard_from: Square { x: 0, y: 0 },
+    plotted: Square { x: rng.below(8), y: rng.below(5) },
+  })
+
+  var work = fixtures.desk_of(records)
+  for _ in 0..rng.between(0, 8) {
+    work.select_in_order(i8(rng.below(24)))
+    work.place(if rng.chance(0.2) { :aside } else { :territory(rng.below(3)) })
+  }
+
+  before = copy work.grouping
+  var model = Model { records, map: before.placements }
+  model.place_near()
+  work.place_near()
+  expect work.grouping.placements == model.map
+  if work.grouping != before { work.undo() }
+  expect work.grouping == before
 }

@@ -133,6 +133,7 @@ test "nothing about a visit or a comparison marks out a migrant's records" {
     ("b", "A and B over 4 stops"),
     ("t", "Both are in earshot here."),
     (" t", "A and B over"),
+    ("r", "Placed "),
   ] {
     for key in keys.chars { twins.play("{key}") }
     expect twins.real.press("").contains(shown)
@@ -154,6 +155,7 @@ const desk_keys = [
   "c",
   "x",
   "\x7f",
+  "r",
   "w",
   "u",
   "s",

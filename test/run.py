@@ -2,7 +2,7 @@
 """Plays the longest kind of game in the built program, $PROGRAM, on a pseudo-terminal.
 
 It listens for all of every morning, and sorts each morning's records with a comparison up. Then it
-undoes all of that, and places every record again.
+undoes all of that, and places every record again, first with r and then by hand.
 """
 import fcntl
 import os
@@ -63,6 +63,9 @@ try:
         press("", NO_STOPS)
 
     press("\r", "Press Enter to hand in your map")
+    press("u" * 300, "still to place")
+    press("ar", "for you.")
+    press("r" * 20 + "x" * 300 + "r", "Nothing to place.")
     press("u" * 300, "still to place")
     press("a" + "x" * 300 + "\r", "You counted 1 territory")
     press(RIGHT, "The records behind it")
