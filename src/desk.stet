@@ -2,7 +2,7 @@
 // territories to compare.
 import ./grid { Square }
 import ./grouping { Answer, Grouping, HeardAtOnce, Letter, Placement, adds_only_unplaced }
-import ./nearness { only_territory_near }
+import ./nearness { is_near_only, only_territory_near }
 import ./survey { Heading, Record, are_times_of }
 
 // The first three are refusals.
@@ -239,6 +239,42 @@ pub spec fn Desk.would_join_rivals(self, target: Placement) -> Bool {
 // Puts each unplaced record that's near just one territory in it, as one move. Then the first
 // record that's still unplaced is selected.
 pub fn Desk.place_near(edit self) {
+  claim never panics
+
+  // By the map as it was, an unplaced record goes to the one territory that it's near, unless a
+  // record that was heard with it is there or would go there too.
+  claim every record, was in (old @grouping).placements {
+    every letter: Letter {
+      if was is :unplaced {
+        (@grouping.placements[record] == :territory(letter))
+          == (old self).is_obvious(record, letter)
+      }
+    }
+  }
+
+  // None of her own work is changed, nothing is set aside for her, and her count stays.
+  claim every record, was in (old @grouping).placements {
+    now = @grouping.placements[record]
+    now == was or (was is :unplaced and now is :territory(_))
+  }
+
+  claim every letter: Letter {
+    @grouping.placements.has(:territory(letter))
+      == (old @grouping).placements.has(:territory(letter))
+  }
+
+  // It's one move to undo if it placed anything, and otherwise none.
+  claim if @grouping == old @grouping {
+    @history == old @history
+  } else {
+    @history.last() is some(past)
+      and past.grouping == old @grouping
+      and @history[..@history.size - 1] == old @history
+  }
+
+  claim @selected == (@grouping.placements.find(:unplaced) else old @selected)
+  claim @waiting is none
+
   before = @grouping
   proposed = @records.map(record => only_territory_near(record.plotted, @records, before))
   var after = copy before
@@ -248,10 +284,36 @@ pub fn Desk.place_near(edit self) {
     @grouping = after
   }
 
-  left = @grouping.records_in(:unplaced)
-  if left.first() is some(first) { @select(first) }
+  if @grouping.placements.find(:unplaced) is some(first) { @select(first) }
+  left = @grouping.records_in(:unplaced).size
   @waiting = none
-  @notice = :placed_near(before.records_in(:unplaced).size - left.size, left.size)
+  @notice = :placed_near(before.records_in(:unplaced).size - left, left)
+}
+
+spec fn Desk.is_obvious(self, record: Size, letter: Letter) -> Bool {
+  @is_in_or_drawn_to(record, letter) and every other in 0..@records.size {
+    if other != record and @records[other].time == @records.get(record)?.time {
+      not @is_in_or_drawn_to(other, letter)
+    }
+  }
+}
+
+spec fn Desk.is_in_or_drawn_to(self, record: Size, letter: Letter) -> Bool {
+  heard = @records.get(record) else return false
+  placement = @grouping.placements[record]
+  placement == :territory(letter)
+    or (placement is :unplaced and is_near_only(heard.plotted, @records, @grouping, letter))
+}
+
+// If placing the near records changes her map, then undoing once gives that map back exactly.
+pub fn one_undo_takes_back_near_records(take work: Desk) -> Bool {
+  claim result
+
+  before = copy work.grouping
+  work.place_near()
+  if work.grouping == before { return true }
+  work.undo()
+  work.grouping == before
 }
 
 pub fn Desk.undo(edit self) {
