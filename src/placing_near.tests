@@ -1,7 +1,7 @@
 // Places the near records with r, through the screen.
 import ./app { App }
 import ./grouping { letter_name }
-import ./player { Player, second_walk, up }
+import ./player { Player, right, second_walk, up }
 
 // Has a character for each record: its territory, x if it's set aside, or a dot if it's unplaced.
 fn map_of(learner: Player) -> Text {
@@ -66,6 +66,19 @@ test "a record that's near two territories is left, even if one is nearer" {
   screen = learner.press("r")
   expect map_of(learner) == "..CD.C..E"
   expect notice(screen) == "Placed 1, and left 5 for you." and screen.contains("Record #1,")
+}
+
+test "#4 is 40 m from #3, but was heard with it, so r leaves it out of that territory" {
+  var learner = Player.after_first_walk()
+  expect notice(learner.press_on(2, "cr")) == "Placed 1, and left 7 for you."
+  expect map_of(learner) == "..C..C..."
+}
+
+test "in wood 8, #4 and #5 are both near #6, but were heard at once, so r leaves both" {
+  var learner = Player.of(App.new(8))
+  _ = learner.press(right.repeat(10) + " ".repeat(4) + "t")
+  expect notice(learner.press_on(5, "ar")) == "Placed 1, and left 7 for you."
+  expect map_of(learner) == ".....A..A"
 }
 
 test "r cancels a waiting w or v, and the selection stays if nothing is left" {
