@@ -23,6 +23,7 @@ It needs a terminal of at least 80 by 24 that shows Unicode, and looks best with
 | | a to p | Put it in that territory |
 | | x, Backspace | Set it aside, or unplace it |
 | | w, then one of those | Do the same to its whole territory |
+| | r | Place each unplaced record that's near just one territory |
 | | s | Show all the close pairs that were heard at once, which mark boundaries |
 | | v, then a to p | Compare its territory with that one. Another v ends the comparison |
 | | u | Undo, even a move from an earlier visit |
@@ -38,6 +39,22 @@ to lose. Ctrl-C ends the program at once.
 
 On the map, `♪3` is a song from morning 3. It becomes `A3` in territory A, or `x3` if it's set aside.
 Below the map, `#12 in A` is record 12 in territory A, and a long list shortens that to `#12A`.
+
+## Placing the obvious records
+Once you have a map, most new songs fall right beside a territory. At the desk, r puts each unplaced
+record that's *near* exactly one territory into it, and selects the first one that's left:
+
+    Placed 3, and left 4 for you.
+
+A record is near a territory if it's plotted within 40 m of any of that territory's records, on the
+map as it was when you pressed r. So a second r may go further. Set-aside records draw in nothing.
+
+It leaves a record that's near no territory, or near several. It also never joins songs that were
+heard at once. So it leaves a record if the territory already has one from the same stop, and if
+several from one stop would go to the same territory, it leaves them all.
+
+Near doesn't prove the same bird. A neighbor or a migrant can sing right beside a territory, so look
+over what r did. One u takes all of it back.
 
 ## Reading a comparison
 Are A and B two birds, or one restless bird? Select a record of A, and press v and b:
@@ -72,19 +89,22 @@ roughly, are only tested.
 - Two records from one turn are never in one territory, even after an undo. A move is refused only
   if it would break that rule. Then nothing moves, and the refusal holds two such records. A map that
   keeps different birds apart never breaks it.
-- Records start out unplaced. A move changes just the selected record, or just its territory, and
-  undoing brings back the map before the last change, with any later records unplaced. The desk moves
-  a record in no other way, and never drops one.
+- Records start out unplaced. A move by hand changes just the selected record, or just its territory,
+  and undoing brings back the map before the last change, with any later records unplaced. Apart from
+  placing the near records, the desk moves a record in no other way, and it never drops one.
+- Placing the near records places exactly those that are described above. It never moves one that's
+  in a territory or set aside, never sets one aside, and never changes your count. If it places any,
+  one undo gives back exactly the map that you had, and otherwise it leaves nothing to undo.
 - No key at the desk changes your time, your place, your records or the songs to come, and no key on
   a walk moves a record.
 - A map can be handed in only at the desk that opens on the fifth morning and leads back to no walk.
   There it can be handed in exactly when each record is in one territory or has been set aside, and
   that's the map that's reviewed.
 
-This stops at the keys. Which move a key makes, which record it selects, that the last desk opens
-only when you end the morning, and that no key throws away an unfinished game or a review without
-asking, are only tested. So is one thing that the last two proofs suppose: that "End the morning?" is
-asked only on a walk, and "Start a new wood?" only in the review.
+This stops at the keys. Which move a key makes, which record it selects, the numbers that r reports,
+that the last desk opens only when you end the morning, and that no key throws away an unfinished game
+or a review without asking, are only tested. So is one thing that the last two proofs suppose: that
+"End the morning?" is asked only on a walk, and "Start a new wood?" only in the review.
 
 **Comparing**
 - Each of a tally's four numbers counts exactly the stops that are described above, and the spots are
@@ -126,8 +146,8 @@ The other proofs are about calls that return.
 - That the map marks where you stood and where the bird sang, as the line below it says.
 - That each real territory on a page shows its number, whichever record is selected.
 - The desk's keys, against a plain list of placements, and the other screens and keys.
-- Whole seasons of walks and visits, against a slow model of the map, the comparison's words and the
-  spots, and against a player who never goes to the desk.
+- Whole seasons of walks and visits, against a slow model of the map, what r says, the comparison's
+  words and the spots, and against a player who never goes to the desk.
 - That each letter does the same in either case, on each screen and in each dialog of one game.
 - That the desk names each song heard with the selected one, even if all of a wood's birds sang.
 - That the woods have the right numbers of birds, list the residents first and make a fair lesson.
@@ -157,7 +177,7 @@ as given, and the only hint in them that a proof rules out is in their numbers.
 |-|-|
 | grid, season, scenery, birds, wood | The invented world |
 | survey | The walks and their records |
-| grouping, desk, comparison | Sorting records into territories, and comparing two of them |
+| grouping, nearness, desk, comparison | Sorting records into territories, and comparing two of them |
 | accounts, verdict_proofs, review, explain | Comparing the map with the truth |
 | app, main | The state of the program, and starting it |
 | view, walk_view, desk_view, review_view, dialogs, layout, chart | The screens |
