@@ -86,56 +86,62 @@ roughly, are only tested.
 
 **The desk**
 - The desk and the review have the records of your own survey, whatever keys you press.
-- Two records from one turn are never in one territory, even after an undo. A move is refused only
-  if it would break that rule. Then nothing moves, and the refusal holds two such records. A map that
-  keeps different birds apart never breaks it.
-- Records start out unplaced. A move by hand changes just the selected record, or just its territory,
-  and undoing brings back the map before the last change, with any later records unplaced. Apart from
-  placing the near records, the desk moves a record in no other way, and it never drops one.
-- Placing the near records places exactly those that are described above. It never moves one that's
-  in a territory or set aside, never sets one aside, and never changes your count. If it places any,
-  one undo gives back exactly the map that you had, and otherwise it leaves nothing to undo.
+- Two records from one stop are never in one territory, even after an undo. A move is refused only
+  if it would join two such records. Then nothing moves, and the desk picks out such a pair. So the
+  true map is always allowed.
+- Records start out unplaced, and none is ever dropped. The desk moves them only when you place them
+  by hand, place the near ones, or undo.
+- A move by hand changes just the selected record, or just its territory. Undoing brings back the map
+  before the last change, with any later records unplaced.
+- Placing the near records follows the rules in "Placing the obvious records" exactly. It never moves
+  one that's in a territory or set aside, never sets one aside, and never changes your count. If it
+  places any, one undo gives back exactly the map that you had. If not, it adds nothing to undo.
 - No key at the desk changes your time, your place, your records or the songs to come, and no key on
   a walk moves a record.
 - A map can be handed in only at the desk that opens on the fifth morning and leads back to no walk.
   There it can be handed in exactly when each record is in one territory or has been set aside, and
   that's the map that's reviewed.
 
-This stops at the keys. Which move a key makes, which record it selects, the numbers that r reports,
-that the last desk opens only when you end the morning, and that no key throws away an unfinished game
-or a review without asking, are only tested. So is one thing that the last two proofs suppose: that
-"End the morning?" is asked only on a walk, and "Start a new wood?" only in the review.
+This stops at the keys. These are only tested:
+- Which move a key makes, which record it selects, and what the desk says, such as r's numbers.
+- That the last desk opens only when you end the morning.
+- That no key but Ctrl-C throws away a survey or a review without asking.
+- That "End the morning?" is asked only on a walk, and "Start a new wood?" only in the review. The
+  last two proofs rely on that.
 
 **Comparing**
-- Each of a tally's four numbers counts exactly the stops that are described above, and the spots are
-  exactly the squares that have both territories in earshot.
+- Each of the four numbers counts exactly the stops that "Reading a comparison" says it does. The
+  squares to listen on are exactly those that have both territories in earshot.
 - Over your survey's stops, "at once" is 0 exactly when the desk would let you join the two.
 - A comparison is of two different territories that are in use. Unless you end it or start another,
   the desk keeps it just until one of them is emptied, and undoing never brings it back. Starting one
   moves no record.
 
-This stops at the numbers. Which territories your keys compare, and putting the tally and the spots
-on the screen, are only tested.
+This stops at the numbers. Which territories your keys compare, and putting the numbers and the blue
+squares on the screen, are only tested.
 
 **The review**
 - Each record goes to the bird that sang it. A territory stands for the bird heard in it on the most
   mornings, then the most often, and then for the one that the wood lists first.
 - Each kind of verdict is given in exactly its own case, as src/verdict_proofs.stet sets out. A bird
-  is called split only if it has records in two territories, and merged only if it shares one. A
-  true map is charged with neither, and each resident on it is found.
+  is called split only if it has records in two territories, and merged only if it shares one. If
+  each bird on your map has one territory to itself, then each resident on it is called found.
 - If one bird's records are in two territories, or two birds' are in one, then at least one of those
-  birds is marked as a mistake. No mistaken bird is left out of the pages. The birds' surpluses
-  and shortfalls add up to the error in your count.
+  birds is marked as a mistake. Each bird that's marked has a page. What each bird adds to your
+  count or takes from it, such as +1 for a bird counted twice, adds up to your count's error.
 - If two of a split bird's territories hold records that were heard at once, the review finds the
-  lowest such pair, and otherwise it finds none. It finds a merger's clue exactly when the merged
-  bird was heard at once with one that it was taken for.
+  lowest-numbered such pair, and otherwise it finds none.
+- If a merged bird was heard at once with one that you took it for, the review finds such a pair of
+  records as the *clue*, and otherwise it finds none.
 - A page's list has the bird's own records, those that they were taken for, and both records of its
   clue and of every pair that kept its territories apart. It has each once, and no others.
 
 This stops at what the review finds. Putting that into words and on the screen is only tested.
 
-Placing, undoing, drawing up the review of a survey's own map and making a page's list can't panic.
-The other proofs are about calls that return.
+**Crashes**
+
+Placing, undoing, working out the review of your map and making a page's list can't crash. That the
+rest doesn't crash, including drawing the screen after any of those, is only tested.
 
 ## What's only tested
 - Every sentence of the review's summary and verdicts. After random walks and on random maps, each is
@@ -147,7 +153,7 @@ The other proofs are about calls that return.
 - That each real territory on a page shows its number, whichever record is selected.
 - The desk's keys, against a plain list of placements, and the other screens and keys.
 - Whole seasons of walks and visits, against a slow model of the map, what r says, the comparison's
-  words and the spots, and against a player who never goes to the desk.
+  words and its blue squares, and against a player who never goes to the desk.
 - That each letter does the same in either case, on each screen and in each dialog of one game.
 - That the desk names each song heard with the selected one, even if all of a wood's birds sang.
 - That the woods have the right numbers of birds, list the residents first and make a fair lesson.
