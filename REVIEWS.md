@@ -38,3 +38,50 @@
 NOTES.md says that t cancels a waiting w. That's so only on a visit. At the last desk, w, t and a move
 the whole territory, and the prompt stays up until the a. The program is right, since you asked that
 t do nothing there.
+
+## 2027-01-09, a second look at the same code
+**I found one small bug, which does no harm to a map or its verdict.**
+
+### The bug: the desk doesn't always open on the record nearest the north-west corner
+- **Input:** in wood 12, walk ten steps east, listen four times, and end all five mornings without
+  visiting the desk.
+- **Right answer:** #6 is selected. NOTES.md says that it's the record nearest the north-west corner,
+  and #6 is plotted 261 m from the corner square.
+- **What it did:** it selected #7, which is 303 m away. Four of the ten records are nearer.
+
+After the tests' careful route, that happened in 72 of woods 1 to 500. The note is true only if
+"nearest" means the fewest steps, but the desk's distances in meters are straight lines.
+
+### What I tried
+- What the review teaches a learner who follows the desk's advice, in woods 1 to 400. See point 1.
+- The built program with 256 colors, 16 and none, at 200 by 50, and on a terminal that gives no size.
+  Also Ctrl-Z and `fg` at the desk, closing the terminal, and other terminals' codes for the keys.
+- Slips at the desk: v on an unplaced record, and Escape after w. Each dialog over a comparison.
+- The review's list after Tab, clicks, the wheel, End and each dialog, and one that has to scroll.
+  The arrows always went on working.
+- The gap that README.md names in the test of the secret. I ran it in a copy at 132 by 43, with
+  clicks, the wheel, F1 and Page Down among the keys that could come next. It passed.
+- 60,000 woods from across the whole range of numbers. Each has at least five residents and two
+  migrants.
+
+### For the owner to decide
+The four points of the last review are still open, and so is its slip in the notes.
+
+1. **A counted migrant's page can teach her the rule that she followed.** In wood 36, make the
+   ticket's first and second walks, and end the other mornings. Put #2, #4, #7, #9 and #16 in D, and
+   set the rest aside. The desk shows that D has songs from mornings 1 and 2. Yet Migrant 1's page says
+   "A territory needs songs from one patch on several mornings.", and leaves #16 off its list and map.
+   #16 was Migrant 2, and is what made D look like a resident's, but that bird's page says "The count
+   is unharmed." Each sentence is true by NOTES.md, but neither page says why her reasoning failed.
+   It's common. I walked the careful route in woods 1 to 400, grouped records within about 60 m, and
+   set aside each group from just one morning. That still gave 58 such pages. Should the page name and
+   list the song from the other morning?
+2. **v and a letter can move a record, with no warning.** On a record that's in no territory, v starts
+   nothing, as you asked, and says nothing. So the letter places that record. Such a record is often
+   selected for her, after each placement and on coming back from a walk. In wood 36, after the first
+   walk, press a and b, and then v and a to compare the two. Nothing is compared, and #8 goes in A.
+   One u mends it, if she notices. Should v say why it did nothing, and ignore the letter?
+3. **Escape cancels a waiting v, but not a waiting w.** After w and Escape, the prompt stays up, and
+   the next letter or Backspace still acts on the whole territory. Should Escape cancel both?
+4. **Backspace does nothing on a terminal that sends it as Ctrl-H.** Delete does nothing either, so
+   there she can unplace a record only by undoing. Should those keys unplace too?
