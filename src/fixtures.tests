@@ -111,6 +111,18 @@ fn random_map(walks: Survey, edit rng: Rng) -> Review {
   })
 }
 
+// Those maps seldom put one migrant in another's territory. This one deals the migrants' records
+// out among a few territories, with a few of the residents'.
+pub fn review_of_mixed_migrants(seed: u32) -> Review {
+  var rng = random.new(seed)
+  (walks, letters) = (full_survey(seed), rng.between(1, 4))
+  flock = review_of(walks, (_, _) => :aside).wood.birds
+  review_of(walks, (_, bird) => {
+    if flock[bird].is_resident() and rng.chance(0.95) { return Placement.aside }
+    :territory(rng.below(letters))
+  })
+}
+
 // Tries to move each record in a split bird's territories to each of its others, and returns the
 // pairs of records that the desk's refusals name, lowest first.
 pub fn refused_pairs(marked: Review, bird: Size) -> List<(Size, Size)> {

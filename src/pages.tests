@@ -4,11 +4,14 @@ import extra/tui
 import ./app { App }
 import ./chart
 import ./explain { bird_name }
-import ./fixtures { random_game, random_review, refused_pairs, review_of, survey_of_row }
+import ./fixtures {
+  random_game, random_review, refused_pairs, review_of, review_of_mixed_migrants, survey_of_row,
+}
 import ./grid { Square }
 import ./grouping
 import ./player { Player, down, right, second_walk }
 import ./review { Review }
+import ./season
 
 const never_at_once = "They never sang at once."
 const unharmed = "The count is unharmed."
@@ -215,15 +218,34 @@ test "a split's page agrees with the desk about what could be joined" (seed: u32
   }
 }
 
-test "a mixed-in migrant is called harmless only if it kept no split bird apart" (seed: u32) {
-  marked = random_review(seed)
+// Returns the mornings that the desk showed beside a territory.
+fn mornings_in(marked: Review, letter: grouping.Letter) -> Set<season.Morning> {
+  members = marked.map.records_in(:territory(letter))
+  Set.of(members.map(record => marked.records[record].time.morning))
+}
+
+test "she's never told that a territory needs several mornings when hers had them" (seed: u32) {
+  marked = each(random_game(seed), review_of_mixed_migrants(seed))
+  for bird, account in marked.accounts {
+    if not explain.verdict(marked, bird).contains("several mornings") { continue }
+    for letter in account.territories { expect mornings_in(marked, letter).size == 1 }
+  }
+}
+
+test "a mixed-in migrant is harmless only if it kept no bird apart and sang no decoy" (seed: u32) {
+  marked = each(random_review(seed), review_of_mixed_migrants(seed))
   pairs = marked.birds().flat_map(bird => refused_pairs(marked, bird))
   for bird, account in marked.accounts {
     if account.verdict() is not :migrant_mixed_in { continue }
-    did_harm = pairs.any(((record, _)) => marked.songs[record].bird == bird)
+    kept_apart = pairs.any(((record, _)) => marked.songs[record].bird == bird)
+    was_decoy = marked.hosts(bird).any(letter => {
+      host = marked.wood.birds[marked.keeper(letter)]
+      not host.is_resident() and host.habit != marked.wood.birds[bird].habit
+    })
+
     said = explain.verdict(marked, bird)
-    expect said.contains(unharmed) == not did_harm
-    expect said.contains("kept apart the territories") == did_harm
+    expect said.contains(unharmed) == not (kept_apart or was_decoy)
+    expect said.contains("kept apart the territories") == kept_apart
   }
 }
 

@@ -134,6 +134,11 @@ pub fn Review.trail(self, bird: Size) -> List<Size> {
     if @is_in_barrier(bird, record) { result.has(record) }
   }
 
+  // So can each record that made a migrant's territory look like a resident's.
+  claim every record in 0..@map.placements.size {
+    if @is_decoy(bird, record) { result.has(record) }
+  }
+
   // So can each of its own records, and each of those that they were taken for. Nothing else is
   // listed but a clue, and nothing twice.
   claim every record: Size { result.has(record) == @is_behind(bird, record) }
@@ -149,6 +154,7 @@ pub spec fn Review.is_behind(self, bird: Size, record: Size) -> Bool {
     and (song.bird == bird
       or @is_mistaken_for(bird, record)
       or @is_in_barrier(bird, record)
+      or @is_decoy(bird, record)
       or (bird < @accounts.size and @missed_duet(bird) is some((_, reply)) and reply == record))
 }
 
@@ -308,6 +314,14 @@ pub fn Review.first_barrier(self, bird: Size) -> (Size, Size)? {
 
 fn Review.were_heard_at_once(self, record: Size, other: Size) -> Bool {
   record != other and @map.times[record] == @map.times[other]
+}
+
+// A decoy is in a territory that stands for a migrant, and is from another morning than its visit.
+pub spec fn Review.is_decoy(self, bird: Size, record: Size) -> Bool {
+  @wood.birds.get(bird)?.habit is some(:migrant(visit))
+    and @map.placements.get(record) is some(:territory(letter))
+    and @stands_for(letter, bird)
+    and @records[record].time.morning != visit
 }
 
 // The clue that could have prevented a merger is a record of the merged bird, and one from the same

@@ -34,9 +34,13 @@ test "a trail has its bird's records, and the others behind its verdict, each on
       was_taken_for = marked.map.placements[record] is :territory(letter)
         and marked.accounts[song.bird].territories.has(letter)
         and not marked.records_of(bird, :territory(letter)).is_empty()
+      is_decoy = marked.wood.birds[bird].habit is :migrant(visit)
+        and marked.records[record].time.morning != visit
+        and marked.map.placements[record] is :territory(letter)
+        and marked.accounts[bird].territories.has(letter)
       is_named = said.contains("#{record + 1} ")
-      expect trail.count(each => each == record)
-        == if song.bird == bird or was_taken_for or barring.has(record) or is_named { 1 } else { 0 }
+      is_behind = song.bird == bird or was_taken_for or barring.has(record) or is_decoy or is_named
+      expect trail.count(each => each == record) == if is_behind { 1 } else { 0 }
     }
   }
 }

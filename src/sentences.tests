@@ -1,7 +1,7 @@
 // Holds every sentence of the review to the facts. This works them out again, slowly, from just the
 // songs, the stops and the map. It mustn't use the accounts, or any method of the review.
 import ./explain
-import ./fixtures { random_game, random_review }
+import ./fixtures { random_game, random_review, review_of_mixed_migrants }
 import ./review { Review }
 
 data Fact { number: Int, bird: Size, morning: Int, minute: Int, letter: Char? }
@@ -70,6 +70,14 @@ fn Facts.barriers(self, bird: Size) -> List<(Fact, Fact)> {
   if not @is_resident(bird) { return [] }
   members = @records.filter(record => record.letter is some(letter) and @keeper(letter) == bird)
   members.flat_map(one => members.filter(other => at_once(one, other)).map(other => (one, other)))
+}
+
+// Returns the decoys in all of the migrants' territories, lowest first.
+fn Facts.decoys(self) -> List<Fact> {
+  @records.filter(record => {
+    keeper = @keeper(record.letter else return false)
+    not @is_resident(keeper) and record.morning != @songs(keeper)[0].morning
+  })
 }
 
 fn Facts.name(self, bird: Size) -> Text {
@@ -173,12 +181,16 @@ fn Facts.about_lost(self, bird: Size) -> Text {
     }
 }
 
-fn Facts.about_migrant(self, bird: Size) -> Text {
-  if not @own(bird).is_empty() {
-    return "You gave {listed(@own(bird))} to {@title(bird)}. A territory needs songs from one "
-      + "patch on several mornings.{@about_strays(bird)}"
-  }
+fn Facts.about_counted(self, bird: Size) -> Text {
+  opening = "You gave {listed(@own(bird))} to {@title(bird)}."
+  decoy = @decoys().first_where(each => @own(bird).has(each.letter else '?'))
+    else return "{opening} A territory needs songs from one patch on several mornings."
 
+  "{opening} {decoy.letter else '?'} had another morning's song, but #{decoy.number} was {@name(decoy.bird)}."
+}
+
+fn Facts.about_migrant(self, bird: Size) -> Text {
+  if not @own(bird).is_empty() { return @about_counted(bird) + @about_strays(bird) }
   if @strays(bird).is_empty() { return "You were right to set aside {@title(bird)}." }
   opening = "You mixed {@title(bird)} into {@went_into(bird)}."
   for other in @flock() {
@@ -186,7 +198,10 @@ fn Facts.about_migrant(self, bird: Size) -> Text {
     return "{opening} Its song #{song.number} kept apart the territories of {@name(other)}, which you split."
   }
 
-  "{opening} The count is unharmed."
+  decoy =
+    @decoys().first_where(each => each.bird == bird) else return "{opening} The count is unharmed."
+
+  "{opening} Its song #{decoy.number} made {decoy.letter else '?'} look like a resident's."
 }
 
 // Returns each thing that a bird's page could truly say.
@@ -238,6 +253,10 @@ test "each sentence is true, after any walks and of any map" (seed: u32, is_thor
   _ = expect_true_words(if is_thorough { random_review(seed) } else { random_game(seed) })
 }
 
+test "each sentence is true of a map that mixes up the migrants" (seed: u32) {
+  _ = expect_true_words(review_of_mixed_migrants(seed))
+}
+
 // Drawn seeds could miss the rarer sentences, and these fixed ones don't.
 test "each kind of sentence is met, and is true" {
   set_time_limit(120s)
@@ -262,6 +281,8 @@ test "each kind of sentence is met, and is true" {
     "The clue was",
     "You never heard them at once",
     "You gave",
+    "A territory needs",
+    "another morning's song",
     "just one morning",
     "different mornings",
     "None of your stops",
@@ -272,6 +293,7 @@ test "each kind of sentence is met, and is true" {
     "You also took Wren",
     "other birds for it",
     "kept apart",
+    "look like a resident's",
     "The count is unharmed",
     "You were right",
   ]
