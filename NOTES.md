@@ -30,6 +30,8 @@
 16. r never moves a record that's already in a territory or set aside, never sets one aside, and never
     changes my count.
 17. After an r that placed anything, one u gives me back exactly the map that I had.
+18. Each decoy can be selected on the page of the migrant whose territory it's in. The review never
+    says that a territory needs several mornings when mine had them.
 
 ## Other rules
 - A turn is one stop to listen. All the songs of one stop count as heard at once, and no others do.
@@ -65,6 +67,12 @@
   map have both records of every barrier, each once, with the real singer.
 - A mixed-in migrant with a record in a barrier says that its song kept a split bird's territories
   apart, and not that the count is unharmed. It names the first such bird, and its first such song.
+- A *decoy* is a record that's in a territory that stands for a migrant, and is from another morning
+  than that migrant's. The migrant's page names its lowest-numbered decoy, with its territory and
+  singer, and its list and map have them all, each once. Only a page with no decoy says that a
+  territory needs several mornings.
+- A mixed-in migrant that sang a decoy, and has no record in a barrier, says that its lowest-numbered
+  one made that territory look like a resident's, and not that the count is unharmed.
 - A territory's number is shown once, on one of its own squares, and moves aside for @, ◆ and the
   selected record. It covers another record only if the territory has no free square. @ and ◆ may
   cover a record's letter.

@@ -41,8 +41,8 @@ pub fn verdict(marked: Review, bird: Size) -> Text {
         + "{host_list(marked, bird)}. {merger_clue(marked, bird)}"
     }
     :migrant_counted => {
-      "You gave {own} to {introduce(marked, bird)}. A territory needs songs from one patch on "
-        + "several mornings.{stray_remark(marked, bird)}"
+      "You gave {own} to {introduce(marked, bird)}. {migrant_clue(marked, bird)}"
+        + stray_remark(marked, bird)
     }
     :overlooked =>
       "You set aside all that you heard of {introduce(marked, bird)}. {aside_clue(marked, bird)}"
@@ -88,7 +88,15 @@ fn split_clue(marked: Review, bird: Size) -> Text {
   }
 }
 
-// A migrant that's mixed in adds no territory itself, but it can stop two from being joined.
+fn migrant_clue(marked: Review, migrant: Size) -> Text {
+  decoy = marked.decoys(migrant).first()
+    else return "A territory needs songs from one patch on several mornings."
+
+  "{territory_of(marked, decoy)} had another morning's song, but {record_name(decoy)} was {singer(marked, decoy)}."
+}
+
+// A migrant that's mixed in adds no territory itself, but it can stop two from being joined, or
+// make another migrant's look real.
 fn harm_remark(marked: Review, migrant: Size) -> Text {
   for bird in marked.birds() {
     barring = marked.barrier_records(bird)
@@ -96,7 +104,16 @@ fn harm_remark(marked: Review, migrant: Size) -> Text {
     return "Its song {record_name(song)} kept apart the territories of {bird_name(marked, bird)}, which you split."
   }
 
-  "The count is unharmed."
+  decoys = marked.birds().flat_map(bird => marked.decoys(bird))
+  decoy = marked.accounts[migrant].records.first_where(record => decoys.has(record))
+    else return "The count is unharmed."
+
+  "Its song {record_name(decoy)} made {territory_of(marked, decoy)} look like a resident's."
+}
+
+fn territory_of(marked: Review, decoy: Size) -> Char {
+  :territory(letter) = marked.map.placements[decoy] else panic("a decoy is in a territory")
+  letter_name(letter)
 }
 
 fn stray_remark(marked: Review, bird: Size) -> Text {

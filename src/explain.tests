@@ -166,3 +166,27 @@ test "a split's words fit with a barrier, however many territories and strays it
     }
   }
 }
+
+test "a counted migrant's words fit with a decoy, however many territories it has" {
+  walks = crowded_survey()
+  truth = review_of(walks, (_, _) => :aside)
+  (migrant, wren) = (truth.accounts[6].records, truth.accounts[0].records)
+  var map = copy truth.map
+
+  // It has a stray in each of two of a wren's territories, and the wren has a decoy in C.
+  for host in 0..2 {
+    fill(edit map, host, wren, 1)
+    fill(edit map, host, migrant, 1)
+  }
+
+  fill(edit map, 2, migrant, 2)
+  fill(edit map, 2, wren.filter(record => record >= 99), 1)
+  for letter in 3..migrant.size - 1 {
+    fill(edit map, letter, migrant, 1)
+    said = verdict(review_of(walks, (record, _) => map.placements[record]), 6)
+    expect said.contains("C had another morning's song") and said.contains("You put 2")
+
+    // Each of the other birds could have been a migrant, whose name is longer.
+    expect tui.wrap([tui.Run { text: said.replace("Wren", "Migrant") }], 78).size <= 3
+  }
+}

@@ -225,7 +225,7 @@ fn mornings_in(marked: Review, letter: grouping.Letter) -> Set<season.Morning> {
 }
 
 test "she's never told that a territory needs several mornings when hers had them" (seed: u32) {
-  marked = each(random_game(seed), review_of_mixed_migrants(seed))
+  marked = each(random_game(seed), random_review(seed), review_of_mixed_migrants(seed))
   for bird, account in marked.accounts {
     if not explain.verdict(marked, bird).contains("several mornings") { continue }
     for letter in account.territories { expect mornings_in(marked, letter).size == 1 }
@@ -271,7 +271,8 @@ fn is_highlighted(frame: tui.Frame, square: Square) -> Bool {
 
 test "each record that a page names can be selected, in its list and on its map" (seed: u32) {
   set_time_limit(120s)
-  var marked = random_review(seed), learner = Player.of(App.new(seed))
+  var marked = each(random_review(seed), review_of_mixed_migrants(seed))
+  var learner = Player.of(App.new(seed))
   for bird in marked.birds() {
     marked.turn_page(1)
     trail = marked.trail(bird)
@@ -288,7 +289,7 @@ test "each record that a page names can be selected, in its list and on its map"
 
 test "each page shows its words whole, and a row for each record behind it" (seed: u32) {
   set_time_limit(120s)
-  marked = random_game(seed)
+  marked = each(random_game(seed), review_of_mixed_migrants(seed))
   var learner = Player.of(App { ..App.new(seed), phase: :reviewing(marked) })
   overview = learner.press("")
   expect words(edit learner).starts_with(explain.summary(marked))
@@ -363,7 +364,8 @@ test "a page's map has just its list's records, and points out the selected one"
   row: u8,
 ) {
   set_time_limit(120s)
-  var marked = random_game(seed), learner = Player.of(App.new(seed))
+  var marked = each(random_game(seed), review_of_mixed_migrants(seed))
+  var learner = Player.of(App.new(seed))
   for bird in marked.birds() {
     marked.turn_page(1)
     trail = marked.trail(bird)

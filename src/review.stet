@@ -122,8 +122,8 @@ pub fn Review.hosts(self, bird: Size) -> List<Letter> {
 
 // Returns the records behind a bird's verdict, territory by territory. Its strays come first, each
 // lot followed by the records of the bird that they were taken for. Its own territories show its
-// records, and any other bird's that are in a barrier. Last come those that were set aside, and the
-// other half of a merger's clue if that isn't listed yet.
+// records, and any other bird's that are in a barrier or are decoys. Last come those that were set
+// aside, and the other half of a merger's clue if that isn't listed yet.
 pub fn Review.trail(self, bird: Size) -> List<Size> {
   require bird < @accounts.size
 
@@ -211,11 +211,13 @@ fn Review.in_own_territories(self, bird: Size) -> List<Size> {
     result.has(record)
       == (@map.placements.get(record) is some(:territory(letter))
         and @stands_for(letter, bird)
-        and (@songs[record].bird == bird or @is_in_barrier(bird, record)))
+        and (@songs[record].bird == bird
+          or @is_in_barrier(bird, record)
+          or @is_decoy(bird, record)))
   }
 
   var records = List<Size>()
-  barring = @barrier_records(bird)
+  misleading = @barrier_records(bird) + @decoys(bird)
   own = @accounts[bird].territories
   for at, letter in own {
     invariant has_no_repeats(records)
@@ -223,12 +225,12 @@ fn Review.in_own_territories(self, bird: Size) -> List<Size> {
       records.has(record)
         == (@map.placements.get(record) is some(:territory(done))
           and own[..at].has(done)
-          and (@songs[record].bird == bird or barring.has(record)))
+          and (@songs[record].bird == bird or misleading.has(record)))
     }
 
     prove not own[..at].has(letter)
     members = @map.records_in(:territory(letter))
-    records.append(members.filter(record => @songs[record].bird == bird or barring.has(record)))
+    records.append(members.filter(record => @songs[record].bird == bird or misleading.has(record)))
   }
 
   records
@@ -322,6 +324,25 @@ pub spec fn Review.is_decoy(self, bird: Size, record: Size) -> Bool {
     and @map.placements.get(record) is some(:territory(letter))
     and @stands_for(letter, bird)
     and @records[record].time.morning != visit
+}
+
+// Returns the decoys in a bird's territories, in order.
+pub fn Review.decoys(self, bird: Size) -> List<Size> {
+  require bird < @accounts.size
+
+  claim every record: Size { result.has(record) == @is_decoy(bird, record) }
+  claim accounts.rises(result)
+
+  :migrant(visit) = @wood.birds[bird].habit else return []
+  var found = List<Size>()
+  for record, placement in @map.placements {
+    :territory(letter) = placement else continue
+    if @accounts[bird].territories.has(letter) and @records[record].time.morning != visit {
+      found.push(record)
+    }
+  }
+
+  found
 }
 
 // The clue that could have prevented a merger is a record of the merged bird, and one from the same
