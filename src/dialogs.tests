@@ -92,3 +92,20 @@ test "no one key throws away a review" {
     expect not trial.session.has_quit()
   }
 }
+
+test "Enter pressed twice asks before it hands in the map" {
+  var learner = Player.of(App.new(36))
+  _ = learner.press("\ry".repeat(4) + right.repeat(10) + " ".repeat(11) + "t")
+  expect learner.press("x".repeat(12) + "t").contains("Press Enter to go on.")
+  asked = learner.press("\r\r")
+  expect asked.contains("Hand in your map?") and asked.contains("You can't change it afterwards.")
+  expect learner.press("\r") == asked
+
+  // The answer doesn't put a record in N.
+  screen = learner.press("n")
+  expect screen.contains("All placed, with 12 set aside.") and not screen.contains("Hand in your")
+  refused = learner.press("u\r")
+  expect refused.contains("Not yet: 1 record still to put in a territory or set aside.")
+  expect learner.state.dialog is none
+  expect learner.press("x\rY").contains("You counted 0 territories, and there were 5.")
+}
