@@ -109,3 +109,17 @@ test "Enter pressed twice asks before it hands in the map" {
   expect learner.state.dialog is none
   expect learner.press("x\rY").contains("You counted 0 territories, and there were 5.")
 }
+
+test "no key hands in a finished map but a yes to that question" {
+  set_time_limit(120s)
+  var learner = Player.after_short_survey(36)
+  learner.place_all("axcxbcxbx")
+  before = learner.press_on(4, each("", "w", "v", "?", "q", "\r", "\r\r", "\rn", "\r?", "\rq"))
+  expect learner.state.phase is :sorting
+  for key in player.all_keys() {
+    var trial = copy learner
+    _ = trial.press(key)
+    expect (trial.state.phase is :reviewing(_))
+      == (before.contains("Hand in your map?") and key is "y" | "Y")
+  }
+}

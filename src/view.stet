@@ -38,6 +38,11 @@ pub fn show(edit state: App) {
     state.phase is :sorting | :reviewing(_)
   }
 
+  // A map is handed in only when she answers yes.
+  claim if state.phase is :reviewing(_) and old state.phase is not :reviewing(_) {
+    old state.dialog is not none and is_letter_pressed('y') returned true
+  }
+
   ui.with_size((columns, rows) => {
     if columns >= layout.columns and rows >= layout.rows { return screen(edit state) }
 
