@@ -32,6 +32,7 @@
 17. After an r that placed anything, one u gives me back exactly the map that I had.
 18. Each decoy can be selected on the page of the migrant whose territory it's in. The review never
     says that a territory needs several mornings when mine had them.
+19. My map is handed in only when I answer yes.
 
 ## Other rules
 - A turn is one stop to listen. All the songs of one stop count as heard at once, and no others do.
@@ -84,6 +85,8 @@
 - A morning's walking ends when there's no time for another stop, and the next begins only on Enter.
 - Ending a morning early asks first. So does q, from the first stop on, and in any review, even from
   the instructions. In the review, n asks "Start a new wood?". It does nothing in the instructions.
+- When Enter would hand in the map, it asks "Hand in your map?". After a no, her map, selection,
+  comparison and undo are as they were. A "Not yet" comes with no question.
 - A question takes y for yes, and n or Escape for no. Enter is no answer. After a no in the review,
   the same page is shown, with the same record selected.
 - After she first places a record by hand, the nearest unplaced one is selected.

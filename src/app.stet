@@ -11,7 +11,7 @@ pub type WoodNumber = u32
 // over.
 pub type Phase = walking | visiting | sorting | reviewing(Review)
 
-pub type Dialog = help | quit | end_morning | new_wood
+pub type Dialog = help | quit | end_morning | hand_in | new_wood
 
 pub data App {
   number: WoodNumber,
@@ -83,6 +83,19 @@ pub fn App.end_morning(edit self) {
   }
 }
 
+// Asks first, or else says why the map can't be handed in yet.
+pub fn App.try_hand_in(edit self) {
+  claim @dialog
+    == if @phase is :sorting and not @desk.grouping.placements.has(:unplaced) {
+      :hand_in
+    } else {
+      old @dialog
+    }
+
+  if @phase is :visiting { @desk.refuse_as_too_early() }
+  if @phase is :sorting and @desk.check_finished() { @dialog = :hand_in }
+}
+
 pub fn App.hand_in(edit self) {
   // The review opens exactly when each record has been placed, and is of the map on the desk.
   claim match old @phase {
@@ -94,8 +107,7 @@ pub fn App.hand_in(edit self) {
   claim if (old self).is_in_step() { @is_in_step() }
   claim identical(@survey, old @survey)
 
-  if @phase is :visiting { @desk.refuse_as_too_early() }
-  if @phase is :sorting and @desk.hand_in() is some(answer) {
+  if @phase is :sorting and @desk.grouping.hand_in() is some(answer) {
     @phase = :reviewing(Review.new(@survey, answer))
   }
 }

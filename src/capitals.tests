@@ -46,7 +46,8 @@ const stages: List<(Text, Text)> = [
   ("\ry".repeat(5) + "u".repeat(10), "9 of 9 still to place"),
   ("axc" + "x".repeat(6), "All placed"),
   ("pw", "Move its whole territory"),
-  ("\r", "The real territories"),
+  ("\r", "Hand in your map?"),
+  ("y", "The real territories"),
   (right + down, "The records behind it"),
 ]
 

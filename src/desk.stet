@@ -1,7 +1,7 @@
 // The work at the desk: choosing a record, placing it, taking that back, and picking two
 // territories to compare.
 import ./grid { Square }
-import ./grouping { Answer, Grouping, HeardAtOnce, Letter, Placement, adds_only_unplaced }
+import ./grouping { Grouping, HeardAtOnce, Letter, Placement, adds_only_unplaced }
 import ./nearness { is_near_only, only_territory_near }
 import ./survey { Heading, Record, are_times_of }
 
@@ -334,20 +334,20 @@ pub fn Desk.undo(edit self) {
   @select(snapshot.selected)
 }
 
-// If the map isn't finished, this selects a record that still needs a place.
-pub fn Desk.hand_in(edit self) -> Answer? {
+// If the map isn't finished, this says so, and selects a record that still needs a place.
+pub fn Desk.check_finished(edit self) -> Bool {
   claim never panics
-  claim (result is none) == @grouping.placements.has(:unplaced)
-  claim if result is some(answer) { answer.grouping == @grouping }
+  claim result == not @grouping.placements.has(:unplaced)
 
-  if @grouping.hand_in() is some(answer) { return answer }
+  @clear_prompt()
+  if not @grouping.placements.has(:unplaced) { return true }
   current = @selected else panic("there's an unplaced record to select")
   if @grouping.placements[current] is not :unplaced {
     @select_unplaced_near(@records[current].plotted)
   }
 
   @notice = :unfinished
-  none
+  false
 }
 
 pub fn Desk.refuse_as_too_early(edit self) {

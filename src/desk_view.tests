@@ -131,7 +131,7 @@ test "the desk cuts off nothing and names each rival, however many birds sang at
   while work.selected != last_stop { work.select_in_order(-1) }
   var learner = Player.of(App { ..App.new(1), desk: work, phase: :sorting })
 
-  // These records aren't the survey's, so one is unplaced before Enter to stay at the desk.
+  // One record is unplaced before Enter, so that no question covers the desk.
   for key in ["", "w", "b", "r", "\t", "x", "\x7f", "\r"] {
     screen = learner.press(key)
     expect not screen.contains("…")

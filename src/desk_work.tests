@@ -241,7 +241,7 @@ test "all season, her map and her comparison are as the model has them" (seed: u
   }
 
   game.check(game.learner.press("\ry"))
-  expect game.learner.press("\r").contains("The real territories")
+  expect game.learner.press("\ry").contains("The real territories")
     == not game.model.map.has(:unplaced)
 }
 

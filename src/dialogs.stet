@@ -1,4 +1,4 @@
-// The instructions, and the questions that are asked before work is thrown away.
+// The instructions, and the questions that are asked before a step that can't be taken back.
 import extra/term_ui as ui
 import extra/tui { Run }
 import ./app { App, Dialog }
@@ -40,6 +40,9 @@ pub fn show(edit state: App, dialog: Dialog) {
       if ask(edit state, "End the morning?", "You still have {minutes} minutes.") {
         state.end_morning()
       }
+    }
+    :hand_in => if ask(edit state, "Hand in your map?", "You can't change it afterwards.") {
+      state.hand_in()
     }
     :new_wood => if ask(edit state, "Start a new wood?", "This review won't be saved.") {
       state = App.new(app.random_wood_number())

@@ -43,7 +43,7 @@ test "q asks first only if there's work to lose" {
 fn learner_in_review() -> Player {
   var learner = Player.after_short_survey(36)
   learner.place_all("axcxbcxbx")
-  _ = learner.press("\r")
+  _ = learner.press("\ry")
   learner.turn_to("Wren 1")
   expect learner.press(down).contains("#5, morning 1")
   learner
@@ -78,7 +78,7 @@ test "a yes quits from the review" {
 
 test "q asks even in the review of a survey that made no stops" {
   var learner = Player.of(App.new(1))
-  expect learner.press("\ry".repeat(5) + "\r").contains("The real territories")
+  expect learner.press("\ry".repeat(5) + "\ry").contains("The real territories")
   expect learner.press("q").contains("Quit?") and not learner.session.has_quit()
 }
 
@@ -122,4 +122,18 @@ test "no key hands in a finished map but a yes to that question" {
     expect (trial.state.phase is :reviewing(_))
       == (before.contains("Hand in your map?") and key is "y" | "Y")
   }
+}
+
+test "a no to handing in leaves her map, selection, comparison and undo as they were" {
+  var learner = Player.after_short_survey(36)
+  learner.place_all("axcxbcxbx")
+  expect learner.press_on(4, "vc").contains("B and C over 4 stops")
+  (work, before) = (learner.desk(), learner.frame().runs())
+
+  // Enter still cancels a waiting w.
+  asked = learner.press(each("\r", "w\r"))
+  expect asked.contains("Hand in your map?")
+  expect learner.press("axutr\t\x7f" + right) == asked
+  _ = learner.press(each("n", "N", "\x1b"))
+  expect learner.desk() == work and learner.frame().runs() == before
 }

@@ -128,5 +128,5 @@ test "standing still for all of every morning makes a heap of records that can s
   expect count > 100 and learner.press("").contains("{count} of {count} still to place")
   for _ in 0..count / 2 { expect_whole(learner.press("ax")) }
   _ = learner.press("x".repeat(count))
-  expect learner.press("\r").contains("The real territories")
+  expect learner.press("\ry").contains("The real territories")
 }

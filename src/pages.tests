@@ -49,7 +49,7 @@ fn desk_in_wood_36(placements: Str) -> Player {
 
 fn page_in_wood_36(placements: Str, title: Str) -> (Text, List<Text>) {
   var learner = desk_in_wood_36(placements)
-  _ = learner.press("\r")
+  _ = learner.press("\ry")
   learner.turn_to(title)
   (words(edit learner), rows(edit learner))
 }
@@ -57,7 +57,7 @@ fn page_in_wood_36(placements: Str, title: Str) -> (Text, List<Text>) {
 test "a split names the same two records that the desk refused to join" {
   var learner = desk_in_wood_36("abcxbcxbx")
   expect learner.press("\twb").contains("#1 and #2 in B were heard at once")
-  expect learner.press("\r").contains("Wren 1    split      +1")
+  expect learner.press("\ry").contains("Wren 1    split      +1")
   learner.turn_to("Wren 1: split")
   expect words(edit learner)
     == "Split: the restless Wren 1 is one bird, but you counted it twice, as A and B. "
@@ -87,7 +87,7 @@ test "a neighbor's stray can be in a barrier" {
 
 test "a barrier is named even if a third territory could have joined either side" {
   var learner = desk_in_wood_36("acdxbdxcx")
-  expect learner.press("\r").contains("Wren 1    split      +2")
+  expect learner.press("\ry").contains("Wren 1    split      +2")
   learner.turn_to("Wren 1: split")
   said = words(edit learner)
   expect said.ends_with("B and C. #1 in A and #2 in C were heard at once, but #2 was Migrant 1.")
@@ -129,7 +129,7 @@ fn review_of_two_mornings(placements: Str) -> Player {
   var learner = Player.after_first_walk()
   _ = learner.press(second_walk() + "\ry".repeat(4))
   learner.place_all(placements)
-  _ = learner.press("\r")
+  _ = learner.press("\ry")
   learner
 }
 
@@ -392,7 +392,7 @@ test "a page's map has just its list's records, and points out the selected one"
 
 test "a merger's map has the real territories of both birds" {
   var learner = desk_in_wood_36("axcxbxxcx")
-  _ = learner.press("\r")
+  _ = learner.press("\ry")
   learner.turn_to("Wren 5: merged")
   screen = learner.press("")
   expect screen.contains("①") and screen.contains("⑤") and not screen.contains("②")
@@ -401,7 +401,7 @@ test "a merger's map has the real territories of both birds" {
 test "a page doesn't point to a missing @ when the bird sang from where she stood" {
   // In wood 131, Wren 4 sings from the west gate at the first stop.
   var learner = Player.of(App.new(131))
-  _ = learner.press(" " + "\ry".repeat(5) + "x\r")
+  _ = learner.press(" " + "\ry".repeat(5) + "x\ry")
   lines = learner.press(right).lines()
   expect cells_at(lines, Square { x: 0, y: 8 }).0 == '◆'
   expect lines[22].trim() == "#1, morning 1 at 5:00: you stood at ◆, right where the bird sang."
@@ -418,7 +418,7 @@ fn squares_marked(screen: Str, mark: Str) -> List<Square> {
 
 fn page_with_all_aside(wood: u32, title: Str) -> Player {
   var learner = Player.after_short_survey(wood)
-  _ = learner.press("x".repeat(learner.desk().records.size) + "\r")
+  _ = learner.press("x".repeat(learner.desk().records.size) + "\ry")
   learner.turn_to(title)
   learner
 }

@@ -104,7 +104,7 @@ test "after the walks, a capital R places the same records, and in the review it
   expect map_of(learner) == first_map + "...CAC."
   expect notice(learner.press("\r"))
     == "Not yet: 4 records still to put in a territory or set aside."
-  screen = learner.press_on(9, "dxxx\r")
+  screen = learner.press_on(9, "dxxx\ry")
   expect screen.contains("You counted 4 territories") and learner.press("r") == screen
 
   :reviewing(marked) = learner.state.phase else panic("the map was handed in")

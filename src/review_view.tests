@@ -48,7 +48,7 @@ test "a split's page goes through each record behind it, and shows where that wa
 test "handing in a finished map opens the review, and n and y start another wood" {
   walks = full_survey(3)
   var learner = Player.after_walks(3, walks)
-  expect learner.press("x".repeat(walks.records.size) + "\r").contains("You counted 0 territories")
+  expect learner.press("x".repeat(walks.records.size) + "\ry").contains("You counted 0 territories")
   Random.below.answer_next(41)
   screen = learner.press("ny")
   expect screen.contains("wood 42") and screen.contains("Morning 1 of 5")

@@ -111,6 +111,8 @@ test "nothing marks out a migrant's records, on the walk or at the desk" {
   twins.try_each_key()
   twins.play("x", times: 9)
   twins.play("\r")
+  twins.try_each_key()
+  twins.play("y")
   expect migrants_records(twins.real) == [1, 3, 6, 8]
   expect migrants_records(twins.other).size == if are_all_migrants { 9 } else { 0 }
 }
@@ -194,7 +196,7 @@ test "until the map is handed in, no screen depends on who sang" (seed: u32) {
   twins.play("\t", times: count)
   for _ in 0..80 {
     twins.play(desk_keys[rng.below(desk_keys.size)])
-    if twins.real.state.phase is :reviewing(_) { return }
+    if twins.real.state.dialog is :hand_in { twins.play("n") }
     if rng.chance(0.25) { twins.look_around() }
   }
 

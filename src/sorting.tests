@@ -67,5 +67,5 @@ test "the keys move just the records that they should" (seed: u32, length: u8) {
   }
 
   is_finished = not maps[maps.size - 1].has(:unplaced)
-  expect learner.press("\r").contains("The real territories") == is_finished
+  expect learner.press("\ry").contains("The real territories") == is_finished
 }

@@ -40,7 +40,7 @@ pub fn show(edit state: App) {
 
   // A map is handed in only when she answers yes.
   claim if state.phase is :reviewing(_) and old state.phase is not :reviewing(_) {
-    old state.dialog is not none and is_letter_pressed('y') returned true
+    old state.dialog is :hand_in and is_letter_pressed('y') returned true
   }
 
   ui.with_size((columns, rows) => {
@@ -61,7 +61,12 @@ fn screen(edit state: App) {
   })
 
   match edit state.phase {
-    :walking => walk_view.show(edit state)
+    :walking => {
+      walk_view.show(edit state)
+
+      // This returns, so that no dialog can hand in the map in the run that ends the walks.
+      if state.phase is :sorting { return }
+    }
     :visiting | :sorting => {
       is_visit = state.phase is :visiting
       desk_view.show(
@@ -73,8 +78,8 @@ fn screen(edit state: App) {
       )
       if is_visit and is_letter_pressed('t') { state.resume_walk() }
 
-      // This returns, so that no dialog can leave the review in the run that opens it.
-      if ui.is_pressed(:enter) { return state.hand_in() }
+      // This returns, so that the question can't be answered in the run that asks it.
+      if ui.is_pressed(:enter) { return state.try_hand_in() }
     }
     :reviewing(marked) => {
       review_view.show(edit marked)

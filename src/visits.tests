@@ -33,8 +33,9 @@ test "the walks aren't over until she ends the fifth morning, even if its time h
   _ = learner.press("\t" + "x".repeat(learner.desk().records.size))
   screen = learner.press("\r")
   expect screen.contains(too_early) and not learner.desk().grouping.placements.has(:unplaced)
+  expect learner.state.dialog is none
   expect learner.press("t\r").contains("Press Enter to hand in your map.")
-  expect learner.press("\r").contains("The real territories")
+  expect learner.press("\ry").contains("The real territories")
 }
 
 test "new records are those that she'd have heard anyway, and the first is selected" {

@@ -67,7 +67,8 @@ try:
     press("ar", "for you.")
     press("r" * 20 + "x" * 300 + "r", "Nothing to place.")
     press("u" * 300, "still to place")
-    press("a" + "x" * 300 + "\r", "You counted 1 territory")
+    press("a" + "x" * 300 + "\r", "Hand in your map?")
+    press("y", "You counted 1 territory")
     press(RIGHT, "The records behind it")
     press("n", "Start a new wood?")
     press("NQ", "Quit?")
