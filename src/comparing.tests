@@ -5,6 +5,7 @@ import ./app
 
 const a_and_b = "A and B over 4 stops: at once 0, only A 1, only B 2, neither 1."
 const b_and_c = "B and C over 4 stops: at once 1, only B 1, only C 1, neither 1."
+const needs_territory = "To compare, first select a record that's in a territory."
 
 fn comparing_a_with_b() -> Player {
   var learner = Player.with_first_map()
@@ -57,8 +58,27 @@ test "any other key cancels a v, and then acts as usual" {
 
 test "v starts nothing on a record that's in no territory, but still ends a comparison" {
   var learner = comparing_a_with_b()
-  expect not shows_comparison(learner.press_on(1, each("", "\x7f") + "vb"))
-  expect learner.desk().grouping.placements[1] == :territory(1)
+  expect shows_comparison(learner.press_on(1, each("", "\x7f")))
+  map = learner.desk().grouping
+  screen = learner.press("v")
+  expect screen.contains(needs_territory) and not shows_comparison(screen)
+  expect not shows_comparison(learner.press("b")) and learner.desk().grouping == map
+}
+
+test "v says why it can't compare, and the letter after it moves nothing" {
+  var learner = Player.after_first_walk()
+  before = learner.press("ab")
+  expect learner.desk().selected == 7
+  expect learner.desk().grouping.records_in(:unplaced) == [1, 2, 3, 5, 6, 7, 8]
+  expect learner.press("v").contains(needs_territory)
+  expect learner.press("a") == before
+
+  _ = learner.press("a")
+  expect learner.desk().grouping.records_in(:territory(0)) == [0, 7]
+  _ = learner.press_on(1, "vx")
+  expect learner.desk().grouping.placements[1] is :aside
+  _ = learner.press_on(1, "vb")
+  expect learner.desk().grouping.placements[1] is :aside
 }
 
 test "v cancels a waiting w" {
