@@ -46,13 +46,30 @@ test "the v that ends one comparison can start the next" {
 test "any other key cancels a v, and then acts as usual" {
   set_time_limit(120s)
   var learner = Player.with_first_map()
-  learner.select(4)
+
+  // The selected record is in a territory, set aside or unplaced.
+  (record, keys) = each((4, ""), (1, ""), (1, "\x7f"))
+  _ = learner.press_on(record, keys)
   for key in player.all_keys() + ["\x1b[Z", "\x1bOP", "\x01", "\x1bc"] {
     if key.size == 1 and key.lower_ascii()[0] is 'a'..='p' { continue }
     var plain = copy learner, after_v = copy learner
     _ = plain.press(key)
     _ = after_v.press("v" + key)
     expect after_v.state.desk == plain.state.desk and after_v.frame().runs() == plain.frame().runs()
+  }
+}
+
+test "no letter from a to p moves a record straight after v, whatever is selected" {
+  set_time_limit(120s)
+  var learner = Player.after_first_walk()
+  learner.place_all("axcxbc")
+  _ = learner.press(each("", "t" + "\ry".repeat(5)))
+  map = learner.desk().grouping
+  _ = learner.press_on(each(0..9), each("v", "wv", "vv"))
+  for letter in "abcdefghijklmnopABCDEFGHIJKLMNOP".chars {
+    var trial = copy learner
+    _ = trial.press("{letter}")
+    expect trial.desk().grouping == map
   }
 }
 

@@ -127,7 +127,7 @@ fn Model.press_at_desk(edit self, key: Str, selected: Size) {
     "w" => if own is :territory(_) and waiting != "w" { @waiting = "w" }
     "v" => {
       @compared = none
-      if own is :territory(_) { @waiting = "v" }
+      @waiting = "v"
     }
     else => {}
   }
@@ -207,6 +207,7 @@ fn Game.visit_desk(edit self) {
   }
 
   @expect_comparison_foretells_join()
+  @expect_letter_after_v_moves_nothing()
   @check(@learner.press("t"))
   @model.waiting = none
 }
@@ -223,6 +224,14 @@ fn Game.expect_comparison_foretells_join(self) {
   _ = trial.press("\t")
   _ = trial.press_on(member, "w{letter_name(second)}")
   expect trial.desk().grouping.records_in(:territory(first)).is_empty() == looks_like_one
+}
+
+// So does this, wherever her keys have left her.
+fn Game.expect_letter_after_v_moves_nothing(edit self) {
+  keys = ["v", "V"][@rng.below(2)] + "{letter_name(@rng.below(grouping.letter_count))}"
+  var trial = copy @learner
+  _ = trial.press(if @rng.chance(0.5) { keys } else { keys.lower_ascii() })
+  expect trial.desk().grouping == @learner.desk().grouping
 }
 
 test "all season, her map and her comparison are as the model has them" (seed: u32) {
