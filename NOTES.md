@@ -33,6 +33,7 @@
 18. Each decoy can be selected on the page of the migrant whose territory it's in. The review never
     says that a territory needs several mornings when mine had them.
 19. My map is handed in only when I answer yes.
+20. A letter from a to p straight after v never moves a record.
 
 ## Other rules
 - A turn is one stop to listen. All the songs of one stop count as heard at once, and no others do.
@@ -47,6 +48,8 @@
   Until then, Enter at the desk says "Not yet: the walks aren't over." and selects nothing.
 - Enter, r, t and v each cancel a waiting w. Any key but a to p cancels a waiting v and acts as usual,
   so the v that ends a comparison also waits for a letter.
+- On a record that's unplaced or set aside, v ends any comparison and says "To compare, first select
+  a record that's in a territory." until the next key. If that's a to p, nothing is moved or compared.
 - r says "Placed 3, and left 4 for you.", or "Nothing to place." if nothing was unplaced. That shows
   where and for as long as a refusal would, but not in red. Neither outlasts her visit to the desk.
 - After r, the lowest-numbered unplaced record is selected, even if r placed nothing. If there's none,

@@ -123,13 +123,14 @@ pub fn Desk.toggle_moving_territory(edit self) {
   if not was_waiting and @selected_letter() is not none { @waiting = :move_territory }
 }
 
-// Ends any comparison, and waits for the other territory of the next one.
+// Ends any comparison, and waits for the other territory of the next one. It waits even if the
+// selected record is in no territory, so that the letter isn't taken for a move.
 pub fn Desk.start_comparing(edit self) {
   claim @compared is none
 
   @compared = none
   @clear_prompt()
-  if @selected_letter() is not none { @waiting = :compare }
+  if @selected is not none { @waiting = :compare }
 }
 
 pub fn Desk.cancel_comparing(edit self) {

@@ -167,6 +167,8 @@ fn notes(work: Desk, is_visit: Bool) {
   if work.notice is some(notice) {
     style = if notice is :placed_near(_, _) { bold } else { layout.warning }
     ui.label(notice_text(work, notice), style: style)
+  } else if work.waiting is :compare and work.selected_letter() is none {
+    ui.label("To compare, first select a record that's in a territory.", style: layout.warning)
   } else if work.waiting is some(command) {
     ui.label(prompt(command), style: bold)
   } else if not work.records.is_empty() {
