@@ -106,6 +106,16 @@ test "v cancels a waiting w" {
   expect learner.desk().grouping.records_in(:territory(3)) == [4]
 }
 
+test "Escape cancels a waiting w, and ends no comparison" {
+  var learner = Player.with_first_map()
+  before = learner.press_on(4, "vc")
+  expect before.contains(b_and_c) and learner.press("w").contains("Move its whole territory")
+  expect learner.press("\x1b") == before
+  _ = learner.press("a")
+  expect learner.desk().grouping.records_in(:territory(0)) == [0, 4]
+  expect learner.desk().grouping.records_in(:territory(1)) == [7]
+}
+
 test "a comparison stays up on the next morning, and leaves out stops that she hasn't sorted" {
   var learner = comparing_a_with_b()
   expect learner.press(second_walk()).contains(a_and_b)
