@@ -116,6 +116,28 @@ test "Escape cancels a waiting w, and ends no comparison" {
   expect learner.desk().grouping.records_in(:territory(1)) == [7]
 }
 
+test "whichever key left the desk waiting, Escape takes down its prompt and changes nothing else" {
+  set_time_limit(120s)
+  var learner = Player.with_first_map()
+  _ = learner.press_on(0, "vb" + each("", "t" + "\ry".repeat(5)))
+  selected = each(1, 4)
+  learner.select(selected)
+  for key in player.all_keys() {
+    var trial = copy learner
+    _ = trial.press(key)
+    if trial.state.desk.waiting is none { continue }
+    work = trial.desk()
+    expect trial.press("\x1b").lines()[21].contains("All placed")
+    now = trial.desk()
+    expect now.grouping == work.grouping and now.selected == work.selected
+    expect now.compared == work.compared
+
+    // The next letter places just the selected record.
+    _ = trial.press("d")
+    expect trial.desk().grouping.records_in(:territory(3)) == [selected]
+  }
+}
+
 test "a comparison stays up on the next morning, and leaves out stops that she hasn't sorted" {
   var learner = comparing_a_with_b()
   expect learner.press(second_walk()).contains(a_and_b)

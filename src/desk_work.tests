@@ -184,6 +184,7 @@ fn Game.walk(edit self, keys: Str) {
 // With only three letters, moves are often refused.
 const desk_keys = [
   "a", "a", "b", "b", "c", "x", "\x7f", "\t", "\t", "r", "r", "u", "w", "v", "va", "vb", "vc", "\r",
+  "\x1b", "w\x1b",
 ]
 
 fn Game.visit_desk(edit self) {
@@ -196,6 +197,7 @@ fn Game.visit_desk(edit self) {
       if was_selected is some(selected) { @model.press_at_desk("{key}", selected) }
       screen = @learner.press("{key}")
       @check(screen)
+      expect screen.contains("Move its whole territory") == (@model.waiting == "w")
       if key == '\r' { expect screen.contains("Not yet: the walks aren't over.") }
       if key == 'r' {
         left_over = @model.members(:unplaced).size
