@@ -46,8 +46,10 @@
   back a comparison.
 - The walks are over when she ends the fifth morning with Enter, and not when its time runs out.
   Until then, Enter at the desk says "Not yet: the walks aren't over." and selects nothing.
-- Enter, r, t and v each cancel a waiting w. Any key but a to p cancels a waiting v and acts as usual,
-  so the v that ends a comparison also waits for a letter.
+- Escape, Enter, r and v each cancel a waiting w, and so does t on a visit. Escape moves nothing and
+  ends no comparison, and one that closes a dialog does just that.
+- Any key but a to p cancels a waiting v and acts as usual, so the v that ends a comparison also waits
+  for a letter.
 - On a record that's unplaced or set aside, v ends any comparison and says "To compare, first select
   a record that's in a territory." until the next key. If that's a to p, nothing is moved or compared.
 - r says "Placed 3, and left 4 for you.", or "Nothing to place." if nothing was unplaced. That shows

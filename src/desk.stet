@@ -123,6 +123,10 @@ pub fn Desk.toggle_moving_territory(edit self) {
   if not was_waiting and @selected_letter() is not none { @waiting = :move_territory }
 }
 
+pub fn Desk.cancel_moving_territory(edit self) {
+  if @waiting is :move_territory { @waiting = none }
+}
+
 // Ends any comparison, and waits for the other territory of the next one. It waits even if the
 // selected record is in no territory, so that the letter isn't taken for a move.
 pub fn Desk.start_comparing(edit self) {

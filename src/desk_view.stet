@@ -74,6 +74,7 @@ pub fn show(
   if ui.is_pressed(:backspace) { work.place(:unplaced) }
   if is_letter_pressed('r') { work.place_near() }
   if is_letter_pressed('w') { work.toggle_moving_territory() }
+  if ui.is_pressed(:escape) { work.cancel_moving_territory() }
   if is_letter_pressed('v') { work.start_comparing() }
   if is_letter_pressed('u') { work.undo() }
   if is_letter_pressed('s') { shows_close_pairs = not shows_close_pairs }

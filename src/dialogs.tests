@@ -137,3 +137,10 @@ test "a no to handing in leaves her map, selection, comparison and undo as they 
   _ = learner.press(each("n", "N", "\x1b"))
   expect learner.desk() == work and learner.frame().runs() == before
 }
+
+test "an Escape that closes a dialog doesn't reach the desk behind it" {
+  var learner = Player.with_first_map()
+  waiting = learner.press_on(4, "w")
+  _ = learner.press(each("?", "q"))
+  expect learner.press("\x1b") == waiting and waiting.contains("Move its whole territory")
+}
