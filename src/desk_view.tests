@@ -2,7 +2,7 @@ import random
 import ./app { App }
 import ./fixtures { desk_of }
 import ./grid { Square }
-import ./player { Player, left, right }
+import ./player { Player, ctrl_h, delete, left, right }
 import ./season { Time }
 import ./survey { Record }
 
@@ -58,6 +58,17 @@ test "w joins territories, u undoes that, and Backspace unplaces" {
   expect learner.press("p").contains("P1P4")
   expect learner.press("u").contains("A1A4")
   expect learner.press("\x7f").contains("A1♪4")
+}
+
+test "Ctrl-H unplaces a record, and w and Delete a whole territory" {
+  var learner = Player.with_first_map()
+  first_map = learner.desk().grouping
+  expect learner.press_on(4, ctrl_h).contains("Your count: 3")
+  expect learner.desk().grouping.records_in(:unplaced) == [4]
+  expect learner.press("uw" + delete).contains("Your count: 2")
+  expect learner.desk().grouping.records_in(:unplaced) == [4, 7]
+  _ = learner.press("u")
+  expect learner.desk().grouping == first_map
 }
 
 test "Tab and Shift-Tab go through the records in order" {

@@ -12,6 +12,8 @@ pub const up = "\x1b[A"
 pub const down = "\x1b[B"
 pub const right = "\x1b[C"
 pub const left = "\x1b[D"
+pub const ctrl_h = "\x08"
+pub const delete = "\x1b[3~"
 
 pub fn all_keys() -> List<Text> {
   printable = List.filled_by(95, index => "{Char(u8(index) + ' ')}")
