@@ -71,6 +71,24 @@ test "Ctrl-H unplaces a record, and w and Delete a whole territory" {
   expect learner.desk().grouping == first_map
 }
 
+test "Ctrl-H and Delete do just what Backspace does, after any key and at both desks" {
+  set_time_limit(120s)
+  var learner = Player.with_first_map()
+  _ = learner.press_on(4, "vc" + each("", "t" + "\ry".repeat(5)))
+  for first in player.all_keys() {
+    var before = copy learner
+    _ = before.press(first)
+    var expected = copy before
+    _ = expected.press("\x7f")
+    for key in [ctrl_h, delete] {
+      var trial = copy before
+      _ = trial.press(key)
+      expect trial.state.desk == expected.state.desk
+      expect trial.frame().runs() == expected.frame().runs()
+    }
+  }
+}
+
 test "Tab and Shift-Tab go through the records in order" {
   var learner = learner_at_desk()
   expect learner.press("\t").contains("Record #2")

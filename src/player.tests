@@ -17,7 +17,7 @@ pub const delete = "\x1b[3~"
 
 pub fn all_keys() -> List<Text> {
   printable = List.filled_by(95, index => "{Char(u8(index) + ' ')}")
-  printable + [up, down, left, right, "\r", "\t", "\x7f", "\x1b"]
+  printable + [up, down, left, right, "\r", "\t", "\x7f", ctrl_h, delete, "\x1b"]
 }
 
 pub data Player { state: App, session: ui.Session }
