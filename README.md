@@ -21,7 +21,8 @@ It needs a terminal of at least 80 by 24 that shows Unicode, and looks best with
 | | Enter | End the morning |
 | Sorting | Arrows, Tab, Shift-Tab | Select a record. Lines join it to those heard at once with it |
 | | a to p | Put it in that territory |
-| | x, Backspace | Set it aside, or unplace it |
+| | x | Set it aside |
+| | Backspace, Ctrl-H, Delete | Unplace it |
 | | w, then one of those | Do the same to its whole territory |
 | | r | Place each unplaced record that's near just one territory |
 | | s | Show all the close pairs that were heard at once, which mark boundaries |

@@ -71,13 +71,18 @@ pub fn show(
   if ui.is_pressed(:tab) { work.select_in_order(1) }
   if ui.is_pressed(:tab, mods: :shift) { work.select_in_order(-1) }
   if is_letter_pressed('x') { work.place(:aside) }
-  if ui.is_pressed(:backspace) { work.place(:unplaced) }
+  if is_unplace_pressed() { work.place(:unplaced) }
   if is_letter_pressed('r') { work.place_near() }
   if is_letter_pressed('w') { work.toggle_moving_territory() }
   if ui.is_pressed(:escape) { work.cancel_moving_territory() }
   if is_letter_pressed('v') { work.start_comparing() }
   if is_letter_pressed('u') { work.undo() }
   if is_letter_pressed('s') { shows_close_pairs = not shows_close_pairs }
+}
+
+// Some terminals send Backspace as Ctrl-H.
+fn is_unplace_pressed() -> Bool {
+  ui.is_pressed(:backspace) or ui.is_pressed(:char('h'), mods: :ctrl) or ui.is_pressed(:delete)
 }
 
 fn names_territory(key: Key, mods: Mods) -> Bool {
