@@ -1,10 +1,7 @@
 # Notes
 
 ## Open questions about the spec
-- What should r do with records that were heard at once? Taken as written, it would put two of them in
-  one territory, against rule 2, which wins. So a record stays unplaced if the one territory that it's
-  near already has a record from its stop. If several unplaced records from one stop are near just the
-  same territory, they all stay, since nothing says which is that bird. Should r place one of them?
+None.
 
 ## Rules that must always hold
 1. One bird never sings from two places on the same turn.
@@ -41,7 +38,8 @@
   east, so that their numbers don't give away a migrant or a restless bird.
 - A record starts out unplaced, and may stay so until the map is handed in.
 - The desk opens with the first record heard since her last visit selected, or else with the one that
-  she left selected. If she never came during the walks, it's the one nearest the north-west corner.
+  she left selected. If she never came during the walks, it's the one that's the fewest steps from the
+  north-west corner.
 - Undo reaches back through earlier visits to the desk. It never removes a record, and never brings
   back a comparison.
 - The walks are over when she ends the fifth morning with Enter, and not when its time runs out.
