@@ -27,9 +27,10 @@ It needs a terminal of at least 80 by 24 that shows Unicode, and looks best with
 | | r | Place each unplaced record that's near just one territory |
 | | s | Show all the close pairs that were heard at once, which mark boundaries |
 | | v, then a to p | Compare its territory with that one. Another v ends the comparison |
+| | Escape | Cancel a w or a v |
 | | u | Undo, even a move from an earlier visit |
 | | t | Go back to the walk, until the fifth morning has ended |
-| | Enter | Hand in the map, once the fifth morning has ended |
+| | Enter | Hand in the map after asking, once the fifth morning has ended |
 | Reviewing | Left, Right | Go through the birds, mistakes first |
 | | Up, Down | Go through the records behind this bird's verdict |
 | | n | Start a new wood, after asking |
@@ -102,13 +103,16 @@ roughly, are only tested.
 - A map can be handed in only at the desk that opens on the fifth morning and leads back to no walk.
   There it can be handed in exactly when each record is in one territory or has been set aside, and
   that's the map that's reviewed.
+- A map is handed in only by a y, pressed while "Hand in your map?" is being asked.
 
 This stops at the keys. These are only tested:
 - Which move a key makes, which record it selects, and what the desk says, such as r's numbers.
+- That a letter from a to p straight after v never moves a record, and that Escape cancels a w.
+- That Enter asks "Hand in your map?", that a yes hands it in, and that a no leaves your work as it was.
 - That the last desk opens only when you end the morning.
 - That no key but Ctrl-C throws away a survey or a review without asking.
 - That "End the morning?" is asked only on a walk, and "Start a new wood?" only in the review. The
-  last two proofs rely on that.
+  proofs of what no key changes, and of where a map can be handed in, rely on that.
 
 **Comparing**
 - Each of the four numbers counts exactly the stops that "Reading a comparison" says it does. The
@@ -134,8 +138,11 @@ squares on the screen, are only tested.
   lowest-numbered such pair, and otherwise it finds none.
 - If a merged bird was heard at once with one that you took it for, the review finds such a pair of
   records as the *clue*, and otherwise it finds none.
-- A page's list has the bird's own records, those that they were taken for, and both records of its
-  clue and of every pair that kept its territories apart. It has each once, and no others.
+- The review finds each of a migrant's *decoys*, lowest first, and no others. Those are the records in
+  its territories that are from another morning than its own.
+- A page's list has the bird's own records, those that they were taken for, the decoys in its
+  territories, and both records of its clue and of every pair that kept its territories apart. It has
+  each once, and no others.
 
 This stops at what the review finds. Putting that into words and on the screen is only tested.
 
@@ -148,6 +155,7 @@ rest doesn't crash, including drawing the screen after any of those, is only tes
 - Every sentence of the review's summary and verdicts. After random walks and on random maps, each is
   compared with a slow model that knows just the wood, the stops, the songs and the map. "They never
   sang at once" and "The count is unharmed" are also checked against the moves that the desk refuses.
+  The advice that a territory needs several mornings is checked against the mornings that yours had.
 - That the arrows reach each page and each record in its list, that the words fit at 80 by 24, that
   the page's map has those records, and that each record that a page names can be selected.
 - That the map marks where you stood and where the bird sang, as the line below it says.
