@@ -182,3 +182,15 @@ test "the desk cuts off nothing and names each rival, however many birds sang at
     expect records_named_in(screen.lines()[20]) == expected
   }
 }
+
+test "each of two records on one square says that it hides the other" {
+  var learner = Player.of(App.new(36))
+  eastward = right.repeat(10) + " ".repeat(11)
+  _ = learner.press(eastward + "\r" + left.repeat(15) + " ".repeat(10) + "\r" + eastward + "t")
+  records = learner.desk().records
+  expect records.size == 58 and records[2].plotted == records[52].plotted
+  expect learner.press_on(2, "")
+    .contains("Record #3, morning 1 at 5:20, about 60 m away. It hides 1 more.")
+  expect learner.press_on(52, "")
+    .contains("Record #53, morning 3 at 6:10, about 60 m away. It hides 1 more.")
+}

@@ -144,3 +144,14 @@ test "an Escape that closes a dialog doesn't reach the desk behind it" {
   _ = learner.press(each("?", "q"))
   expect learner.press("\x1b") == waiting and waiting.contains("Move its whole territory")
 }
+
+test "a y in a window that's too small doesn't hand in the map" {
+  var learner = Player.with_first_map()
+  expect learner.press("t" + "\ry".repeat(5) + "\r").contains("Hand in your map?")
+  learner.session.resize((80, 23))
+  _ = learner.press("y")
+  learner.session.resize((80, 24))
+  expect learner.press("").contains("Hand in your map?")
+  expect learner.press("y")
+    .contains("You counted 3 territories, and there were 5. That's 2 too few.")
+}

@@ -1,6 +1,6 @@
 import ./app { App }
 import ./fixtures { full_survey, review_of }
-import ./player { Player, down, left, right }
+import ./player { Player, down, left, right, up }
 
 // The map is true, except that the first wren is split in two by the order of its records.
 fn learner_with_split() -> Player {
@@ -52,4 +52,15 @@ test "handing in a finished map opens the review, and n and y start another wood
   Random.below.answer_next(41)
   screen = learner.press("ny")
   expect screen.contains("wood 42") and screen.contains("Morning 1 of 5")
+}
+
+test "the pages wrap around, a list doesn't, and a page opens on its first record" {
+  var learner = Player.with_first_map()
+  _ = learner.press("t" + "\ry".repeat(5) + "\ry")
+  expect learner.press(left).contains("Migrant 1: left out")
+  first = learner.press(right + right)
+  expect first.contains("Wren 1: split") and first.contains("#1, morning 1")
+  expect learner.press(up) == first
+  expect learner.press(down.repeat(5)).contains("#8, morning 1")
+  expect learner.press(right + left) == first
 }

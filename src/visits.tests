@@ -88,3 +88,20 @@ test "after the walks, t does nothing" {
   screen = learner.press("t" + "\ry".repeat(5) + each("", "w"))
   expect screen.contains("Enter hand in") and learner.press("t") == screen
 }
+
+test "the north-west corner's record is the fewest steps from it, though another is nearer" {
+  work = Player.after_short_survey(12).desk()
+  (sixth, seventh) = (work.records[5].plotted, work.records[6].plotted)
+  corner = Square { x: 0, y: 0 }
+  expect work.selected == 6 and seventh.x + seventh.y == 17 and sixth.x + sixth.y == 18
+  expect sixth.distance_squared(corner) < seventh.distance_squared(corner)
+}
+
+test "the close pairs stay on show from one visit to the next, and at the last desk" {
+  var learner = Player.after_first_walk()
+  var plain = copy learner
+  shown = learner.press("s")
+  expect shown != plain.press("") and learner.press("tt") == shown
+  last_desk = learner.press("t" + "\ry".repeat(5))
+  expect last_desk != plain.press("t" + "\ry".repeat(5)) and last_desk == plain.press("s")
+}
