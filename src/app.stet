@@ -58,7 +58,7 @@ pub fn App.visit_desk(edit self) {
 
 pub fn App.resume_walk(edit self) {
   @phase = :walking
-  @desk.clear_prompt()
+  @desk.clear_notice()
 }
 
 // Asks first if there's still time for a stop.

@@ -13,6 +13,7 @@ pub type Notice =
   | placed_near(placed: Int, left: Size)
 
 // Each of these is for the selected record's territory, and needs a second key to finish it.
+// desk_actions.stet says which keys do, and which cancel it.
 pub type Command = move_territory | compare
 
 // The map before a move. It has just the records that had been heard by then.
@@ -45,6 +46,10 @@ pub type Desk {
   // Only placing and undoing move a record, so none is set aside but by the learner.
   claim every method except [place, place_near, undo, add_records] {
     @grouping == old @grouping and @history == old @history
+  }
+  // No move starts or ends a wait by itself.
+  claim every method except [start_moving_territory, start_comparing, stop_waiting] {
+    @waiting == old @waiting
   }
   // Unless she asks otherwise, a comparison lasts just until one of its territories is emptied.
   claim every method except [start_comparing, compare_with] {
@@ -117,14 +122,9 @@ pub fn Desk.select_in_order(edit self, step: i8) {
   @select((current + Int(step)).floor_mod(@records.size))
 }
 
-pub fn Desk.toggle_moving_territory(edit self) {
-  was_waiting = @waiting is :move_territory
-  @clear_prompt()
-  if not was_waiting and @selected_letter() is not none { @waiting = :move_territory }
-}
-
-pub fn Desk.cancel_moving_territory(edit self) {
-  if @waiting is :move_territory { @waiting = none }
+pub fn Desk.start_moving_territory(edit self) {
+  @notice = none
+  if @selected_letter() is not none { @waiting = :move_territory }
 }
 
 // Ends any comparison, and waits for the other territory of the next one. It waits even if the
@@ -133,17 +133,14 @@ pub fn Desk.start_comparing(edit self) {
   claim @compared is none
 
   @compared = none
-  @clear_prompt()
+  @notice = none
   if @selected is not none { @waiting = :compare }
 }
 
-pub fn Desk.cancel_comparing(edit self) {
-  if @waiting is :compare { @waiting = none }
-}
+pub fn Desk.stop_waiting(edit self) { @waiting = none }
 
 // Compares the selected record's territory with this one, if it's another that's in use.
 pub fn Desk.compare_with(edit self, letter: Letter) {
-  @waiting = none
   if @selected_letter() is some(own) and can_compare(@grouping, own, letter) {
     @compared = (own, letter)
   }
@@ -166,7 +163,8 @@ pub fn Desk.selected_letter(self) -> Letter? {
   letter
 }
 
-// After a record is placed for the first time, the nearest one that's still unplaced is selected.
+// Moves the selected record, or its whole territory if that command is waiting. After a record is
+// placed for the first time, the nearest one that's still unplaced is selected.
 pub fn Desk.place(edit self, target: Placement) {
   claim never panics
 
@@ -195,7 +193,7 @@ pub fn Desk.place(edit self, target: Placement) {
   before = @grouping
   was = before.placements[current]
   is_whole = @waiting is :move_territory
-  @select(current)
+  @notice = none
   var after = copy before
   {
     if is_whole and was is :territory(letter) {
@@ -278,7 +276,6 @@ pub fn Desk.place_near(edit self) {
   }
 
   claim @selected == (@grouping.placements.find(:unplaced) else old @selected)
-  claim @waiting is none
 
   before = @grouping
   proposed = @records.map(record => only_territory_near(record.plotted, @records, before))
@@ -291,7 +288,6 @@ pub fn Desk.place_near(edit self) {
 
   if @grouping.placements.find(:unplaced) is some(first) { @select(first) }
   left = @grouping.records_in(:unplaced).size
-  @waiting = none
   @notice = :placed_near(before.records_in(:unplaced).size - left, left)
 }
 
@@ -344,7 +340,7 @@ pub fn Desk.check_finished(edit self) -> Bool {
   claim never panics
   claim result == not @grouping.placements.has(:unplaced)
 
-  @clear_prompt()
+  @notice = none
   if not @grouping.placements.has(:unplaced) { return true }
   current = @selected else panic("there's an unplaced record to select")
   if @grouping.placements[current] is not :unplaced {
@@ -355,16 +351,9 @@ pub fn Desk.check_finished(edit self) -> Bool {
   false
 }
 
-pub fn Desk.refuse_as_too_early(edit self) {
-  @clear_prompt()
-  @notice = :too_early
-}
+pub fn Desk.refuse_as_too_early(edit self) { @notice = :too_early }
 
-// Takes down a notice, and stops waiting for a letter.
-pub fn Desk.clear_prompt(edit self) {
-  @notice = none
-  @waiting = none
-}
+pub fn Desk.clear_notice(edit self) { @notice = none }
 
 fn Desk.select_unplaced_near(edit self, square: Square) {
   nearest = @best_record(index => {
@@ -375,11 +364,12 @@ fn Desk.select_unplaced_near(edit self, square: Square) {
   if nearest is some(index) { @select(index) }
 }
 
+// This also takes down any notice, since that was about an earlier move.
 fn Desk.select(edit self, index: Size) {
   proved require index < @records.size
 
   @selected = index
-  @clear_prompt()
+  @notice = none
 }
 
 // Returns the record that costs least, among those that have a cost.

@@ -1,3 +1,4 @@
+import ./desk_actions
 import ./fixtures { desk_of }
 import ./season { Time }
 
@@ -56,8 +57,8 @@ test "a refused move says why, and leaves nothing to undo" {
 test "a whole territory moves in one step, and comes back in one" {
   var desk = four_records()
   for target in [a, a, b, b] { desk.place(target) }
-  desk.toggle_moving_territory()
-  desk.place(:aside)
+  desk_actions.perform(edit desk, :start(:move_territory))
+  desk_actions.perform(edit desk, :place(:aside))
   expect desk.grouping.placements == [a, :aside, :aside, a] and desk.waiting is none
   desk.undo()
   expect desk.grouping.placements == [a, b, b, a]
@@ -144,7 +145,7 @@ test "a desk with no records ignores every move" {
   var desk = Desk.new()
   desk.select_toward(:east)
   desk.select_in_order(1)
-  desk.toggle_moving_territory()
+  desk.start_moving_territory()
   desk.place(a)
   desk.place_near()
   desk.undo()

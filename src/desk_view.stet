@@ -3,6 +3,7 @@ import extra/term_ui as ui
 import extra/tui { Color, Key, Mods, Run, Style }
 import ./chart { Chart }
 import ./desk { Command, Desk, Notice }
+import ./desk_actions { Action }
 import ./grouping { Letter, letter_name }
 import ./layout { bold, is_letter_pressed, muted, name_with_territory, record_name }
 import ./scenery { Scenery }
@@ -17,7 +18,7 @@ const close_pair_reach = 6
 
 // `is_visit` is true until the walks are over.
 pub fn show(
-  edit work: Desk,
+  work: Desk,
   land: Scenery,
   stops: [Stop],
   is_visit: Bool,
@@ -49,44 +50,49 @@ pub fn show(
     ("q", "quit"),
   ])
 
-  // This sees even the keys that do nothing at the desk, and passes each one on.
-  ui.intercept_keys(event => {
-    if event is :key(key, mods) and not names_territory(key, mods) { work.cancel_comparing() }
-    false
-  })
-
-  for heading in Heading.all {
-    if ui.is_pressed(layout.arrow(heading)) { work.select_toward(heading) }
-  }
-
-  for letter in 0..grouping.letter_count {
-    if not is_letter_pressed(letter_name(letter)) { continue }
-    if work.waiting is :compare {
-      work.compare_with(letter)
-    } else {
-      work.place(:territory(letter))
-    }
-  }
-
-  if ui.is_pressed(:tab) { work.select_in_order(1) }
-  if ui.is_pressed(:tab, mods: :shift) { work.select_in_order(-1) }
-  if is_letter_pressed('x') { work.place(:aside) }
-  if is_unplace_pressed() { work.place(:unplaced) }
-  if is_letter_pressed('r') { work.place_near() }
-  if is_letter_pressed('w') { work.toggle_moving_territory() }
-  if ui.is_pressed(:escape) { work.cancel_moving_territory() }
-  if is_letter_pressed('v') { work.start_comparing() }
-  if is_letter_pressed('u') { work.undo() }
   if is_letter_pressed('s') { shows_close_pairs = not shows_close_pairs }
 }
 
-// Some terminals send Backspace as Ctrl-H.
-fn is_unplace_pressed() -> Bool {
-  ui.is_pressed(:backspace) or ui.is_pressed(:char('h'), mods: :ctrl) or ui.is_pressed(:delete)
+// This sees even the keys that do nothing at the desk, since they cancel a v. It passes each one
+// on, for those that reach beyond the desk.
+pub fn handle_keys(edit work: Desk, is_visit: Bool) {
+  ui.intercept_keys(event => {
+    if event is :key(key, mods) {
+      desk_actions.perform(edit work, action_of(key, mods, is_visit))
+    }
+
+    false
+  })
 }
 
-fn names_territory(key: Key, mods: Mods) -> Bool {
-  mods is :plain and key is :char('a'..='p' | 'A'..='P')
+fn action_of(key: Key, mods: Mods, is_visit: Bool) -> Action {
+  match (key, mods) {
+    (:char(c), :plain) => letter_action(c.upper_ascii(), is_visit)
+    (:tab, :plain) => :select_in_order(1)
+    (:tab, :shift) => :select_in_order(-1)
+
+    // Some terminals send Backspace as Ctrl-H.
+    (:backspace | :delete, :plain) | (:char('h'), :ctrl) => :place(:unplaced)
+    (:escape | :enter, :plain) => :cancel
+    (_, :plain) => {
+      heading = Heading.all.first_where(each => layout.arrow(each) == key) else return :other
+      :select_toward(heading)
+    }
+    else => :other
+  }
+}
+
+fn letter_action(capital: Char, is_visit: Bool) -> Action {
+  if grouping.letter_named(capital) is some(letter) { return :place(:territory(letter)) }
+  match capital {
+    'X' => :place(:aside)
+    'R' => :place_near
+    'U' => :undo
+    'W' => :start(:move_territory)
+    'V' => :start(:compare)
+    'T' if is_visit => :cancel
+    else => :other
+  }
 }
 
 fn map(work: Desk, land: Scenery, shows_close_pairs: Bool) -> Chart {
@@ -173,18 +179,18 @@ fn notes(work: Desk, is_visit: Bool) {
   if work.notice is some(notice) {
     style = if notice is :placed_near(_, _) { bold } else { layout.warning }
     ui.label(notice_text(work, notice), style: style)
-  } else if work.waiting is :compare and work.selected_letter() is none {
-    ui.label("To compare, first select a record that's in a territory.", style: layout.warning)
   } else if work.waiting is some(command) {
-    ui.label(prompt(command), style: bold)
+    (text, style) = prompt(command, work.selected_letter() is not none)
+    ui.label(text, style: style)
   } else if not work.records.is_empty() {
     ui.label(progress(work, is_visit), style: muted)
   }
 }
 
-table prompt(command: Command) -> Str {
-  :move_territory => "Move its whole territory: a-p joins it to another, and x sets it aside."
-  :compare        => "Compare its territory with another: press a-p, or Escape for none."
+table prompt(command: Command, is_in_territory: Bool) -> (Str, Style) {
+  :move_territory | _     => ("Move its whole territory: a-p joins it to another, and x sets it aside.", bold)
+  :compare        | true  => ("Compare its territory with another: press a-p, or Escape for none.", bold)
+  :compare        | false => ("To compare, first select a record that's in a territory.", layout.warning)
 }
 
 // This has one row, so a crowded stop gets shorter wording, which has room for all of a wood's

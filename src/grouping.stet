@@ -169,3 +169,5 @@ pub fn Grouping.hand_in(self) -> Answer? {
 }
 
 pub fn letter_name(letter: Letter) -> Char { Char(u8(letter) + 'A') }
+
+pub fn letter_named(name: Char) -> Letter? { Letter.of(Int(name) - Int(letter_name(0))) }

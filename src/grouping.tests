@@ -44,3 +44,6 @@ test "a map can be handed in only when each record is placed" {
 }
 
 expect letter_name(0) == 'A' and letter_name(15) == 'P'
+
+expect letter_named('A') == 0 and letter_named('P') == 15
+expect letter_named('@') is none and letter_named('Q') is none

@@ -70,12 +70,15 @@ fn screen(edit state: App) {
     :visiting | :sorting => {
       is_visit = state.phase is :visiting
       desk_view.show(
-        edit state.desk,
+        state.desk,
         state.survey.scenery(),
         state.survey.stops,
         is_visit,
         edit state.shows_close_pairs,
       )
+
+      // A dialog doesn't keep keys from this handler, as it does from the others.
+      if state.dialog is none { desk_view.handle_keys(edit state.desk, is_visit) }
       if is_visit and is_letter_pressed('t') { state.resume_walk() }
 
       // This returns, so that the question can't be answered in the run that asks it.
