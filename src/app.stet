@@ -7,9 +7,8 @@ import ./survey { Heading, Survey }
 // The same number always gives the same wood.
 pub type WoodNumber = u32
 
-// She's `visiting` at the desk in the middle of a walk, and `sorting` there once the walks are
-// over.
-pub type Phase = walking | visiting | sorting | reviewing(Review)
+// She's `visiting` the desk in the middle of a walk, and `at_last_desk` once the walks are over.
+pub type Phase = walking | visiting | at_last_desk | reviewing(Review)
 
 pub type Dialog = help | quit | end_morning | hand_in | new_wood
 
@@ -70,13 +69,13 @@ pub fn App.end_morning(edit self) {
   claim @survey.records == (old @survey).records
   claim @desk.records == (old @desk).records and @desk.grouping == (old @desk).grouping
   claim if (old @survey).is_last_morning() {
-    @phase is :sorting
+    @phase is :at_last_desk
   } else {
     identical(@phase, old @phase)
   }
 
   if @survey.is_last_morning() {
-    @phase = :sorting
+    @phase = :at_last_desk
     @desk.open_after_walks()
   } else {
     @survey.next_morning()
@@ -86,28 +85,35 @@ pub fn App.end_morning(edit self) {
 // Asks first, or else says why the map can't be handed in yet.
 pub fn App.try_hand_in(edit self) {
   claim @dialog
-    == if @phase is :sorting and not @desk.grouping.placements.has(:unplaced) {
+    == if @phase is :at_last_desk and not @desk.grouping.placements.has(:unplaced) {
       :hand_in
     } else {
       old @dialog
     }
 
-  if @phase is :visiting { @desk.refuse_as_too_early() }
-  if @phase is :sorting and @desk.check_finished() { @dialog = :hand_in }
+  match @phase {
+    :visiting => @desk.refuse_as_too_early()
+    :at_last_desk if @desk.grouping.is_finished() => {
+      @desk.clear_notice()
+      @dialog = :hand_in
+    }
+    :at_last_desk => @desk.refuse_as_unfinished()
+    :walking | :reviewing(_) => {}
+  }
 }
 
 pub fn App.hand_in(edit self) {
   // The review opens exactly when each record has been placed, and is of the map on the desk.
   claim match old @phase {
-    :sorting if (old @desk).grouping.placements.has(:unplaced) => @phase is :sorting
-    :sorting => @phase is :reviewing(marked) and marked.map == (old @desk).grouping
+    :at_last_desk if (old @desk).grouping.placements.has(:unplaced) => @phase is :at_last_desk
+    :at_last_desk => @phase is :reviewing(marked) and marked.map == (old @desk).grouping
     else => identical(@phase, old @phase)
   }
 
   claim if (old self).is_in_step() { @is_in_step() }
   claim identical(@survey, old @survey)
 
-  if @phase is :sorting and @desk.grouping.hand_in() is some(answer) {
+  if @phase is :at_last_desk and @desk.grouping.hand_in() is some(answer) {
     @phase = :reviewing(Review.new(@survey, answer))
   }
 }

@@ -335,20 +335,18 @@ pub fn Desk.undo(edit self) {
   @select(snapshot.selected)
 }
 
-// If the map isn't finished, this says so, and selects a record that still needs a place.
-pub fn Desk.check_finished(edit self) -> Bool {
-  claim never panics
-  claim result == not @grouping.placements.has(:unplaced)
+// This also selects a record that still needs a place.
+pub fn Desk.refuse_as_unfinished(edit self) {
+  proved require not @grouping.is_finished()
 
-  @notice = none
-  if not @grouping.placements.has(:unplaced) { return true }
+  claim never panics
+
   current = @selected else panic("there's an unplaced record to select")
   if @grouping.placements[current] is not :unplaced {
     @select_unplaced_near(@records[current].plotted)
   }
 
   @notice = :unfinished
-  false
 }
 
 pub fn Desk.refuse_as_too_early(edit self) { @notice = :too_early }

@@ -17,7 +17,7 @@ fn record_at(morning: season.Morning, x: grid.Column) -> Record {
 // Records #1 and #2 were heard at once. From west to east they lie in the order #1, #3, #2.
 fn learner_at_desk() -> Player {
   work = desk_of([record_at(1, 2), record_at(1, 9), record_at(4, 3)])
-  Player.of(App { ..App.new(1), desk: work, phase: :sorting })
+  Player.of(App { ..App.new(1), desk: work, phase: :at_last_desk })
 }
 
 test "the desk describes the selected record, and draws a line to the one heard with it" {
@@ -32,7 +32,7 @@ test "the desk describes the selected record, and draws a line to the one heard 
 test "s draws a line between each pair that was heard at once within six squares" {
   gap = each(6, 7)
   work = desk_of([record_at(1, 0), record_at(2, 2), record_at(2, 2 + gap)])
-  var learner = Player.of(App { ..App.new(1), desk: work, phase: :sorting })
+  var learner = Player.of(App { ..App.new(1), desk: work, phase: :at_last_desk })
   expect learner.press("s").contains("⠤") == (gap == 6)
   expect not learner.press("s").contains("⠤")
 }
@@ -158,7 +158,7 @@ test "the desk cuts off nothing and names each rival, however many birds sang at
   }
 
   while work.selected != last_stop { work.select_in_order(-1) }
-  var learner = Player.of(App { ..App.new(1), desk: work, phase: :sorting })
+  var learner = Player.of(App { ..App.new(1), desk: work, phase: :at_last_desk })
 
   // One record is unplaced before Enter, so that no question covers the desk.
   for key in ["", "w", "b", "r", "\t", "x", "\x7f", "\r"] {

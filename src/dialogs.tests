@@ -115,7 +115,7 @@ test "no key hands in a finished map but a yes to that question" {
   var learner = Player.after_short_survey(36)
   learner.place_all("axcxbcxbx")
   before = learner.press_on(4, each("", "w", "v", "?", "q", "\r", "\r\r", "\rn", "\r?", "\rq"))
-  expect learner.state.phase is :sorting
+  expect learner.state.phase is :at_last_desk
   for key in player.all_keys() {
     var trial = copy learner
     _ = trial.press(key)

@@ -74,8 +74,8 @@ test "no key throws away the walks or the map before it's handed in" {
     _ = trial.press(key)
     expect not trial.session.has_quit()
     expect trial.state.survey.records.first_items(records.size) == records
-    expect (trial.state.phase is :sorting) == is_at_desk
-    if trial.state.phase is :sorting {
+    expect (trial.state.phase is :at_last_desk) == is_at_desk
+    if trial.state.phase is :at_last_desk {
       expect trial.desk().grouping.records_in(:aside).size == match key.lower_ascii() {
         "u" => 2
         "x" => 4

@@ -156,6 +156,8 @@ pub fn Grouping.letters(self) -> List<Letter> {
   letters
 }
 
+pub fn Grouping.is_finished(self) -> Bool { not @placements.has(:unplaced) }
+
 // A map that has been handed in.
 pub type Answer { pub readonly grouping: Grouping }
   // Each record is in a territory, or was set aside.
@@ -165,7 +167,7 @@ pub fn Grouping.hand_in(self) -> Answer? {
   claim (result is none) == @placements.has(:unplaced)
   claim if result is some(answer) { answer.grouping == self }
 
-  if @placements.has(:unplaced) { none } else { Answer { grouping: self } }
+  if @is_finished() { Answer { grouping: self } } else { none }
 }
 
 pub fn letter_name(letter: Letter) -> Char { Char(u8(letter) + 'A') }

@@ -66,11 +66,11 @@ pub fn Player.with_first_map() -> Player {
 pub fn second_walk() -> Text { "t\ry " + left.repeat(13) + "  " + left.repeat(2) + " " }
 
 pub fn Player.after_walks(wood: WoodNumber, walks: Survey) -> Player {
-  Player.of(App { number: wood, survey: walks, desk: desk_of(walks.records), phase: :sorting })
+  Player.of(App { number: wood, survey: walks, desk: desk_of(walks.records), phase: :at_last_desk })
 }
 
 pub fn Player.desk(self) -> Desk {
-  expect @state.phase is :visiting | :sorting
+  expect @state.phase is :visiting | :at_last_desk
   @state.desk
 }
 

@@ -18,7 +18,7 @@ pub fn show(edit state: App) {
   claim if survey.Survey.truth called { state.phase is :reviewing(_) }
 
   // Work at the desk changes nothing about her walks: not her time, nor the songs still to come.
-  claim if old state.phase is :visiting | :sorting
+  claim if old state.phase is :visiting | :at_last_desk
       and old state.dialog is not :end_morning | :new_wood {
     identical(state.survey, old state.survey)
   }
@@ -29,13 +29,13 @@ pub fn show(edit state: App) {
   }
 
   // A map is handed in only after the last morning, and by then there's no way back to the walk.
-  claim if state.phase is :reviewing(_) { old state.phase is :sorting | :reviewing(_) }
-  claim if state.phase is :sorting and old state.phase is not :sorting {
+  claim if state.phase is :reviewing(_) { old state.phase is :at_last_desk | :reviewing(_) }
+  claim if state.phase is :at_last_desk and old state.phase is not :at_last_desk {
     state.survey.is_last_morning()
   }
 
-  claim if old state.phase is :sorting and old state.dialog is not :new_wood {
-    state.phase is :sorting | :reviewing(_)
+  claim if old state.phase is :at_last_desk and old state.dialog is not :new_wood {
+    state.phase is :at_last_desk | :reviewing(_)
   }
 
   // A map is handed in only when she answers yes.
@@ -65,9 +65,9 @@ fn screen(edit state: App) {
       walk_view.show(edit state)
 
       // This returns, so that no dialog can hand in the map in the run that ends the walks.
-      if state.phase is :sorting { return }
+      if state.phase is :at_last_desk { return }
     }
-    :visiting | :sorting => {
+    :visiting | :at_last_desk => {
       is_visit = state.phase is :visiting
       desk_view.show(
         state.desk,
