@@ -35,18 +35,18 @@ pub fn verdict(marked: Review, bird: Size) -> Text {
   own = letter_list(account.territories)
   match account.verdict() {
     :split =>
-      "Split: {overcount(marked, bird)} {split_clue(marked, bird)}{stray_remark(marked, bird)}"
+      "Split: {overcount(marked, bird)} {barrier_remark(marked, bird)}{stray_remark(marked, bird)}"
     :merged => {
       "Merger: {introduce(marked, bird)} has no territory on your map. It went into "
-        + "{host_list(marked, bird)}. {merger_clue(marked, bird)}"
+        + "{host_list(marked, bird)}. {clue_remark(marked, bird)}"
     }
     :migrant_counted => {
-      "You gave {own} to {introduce(marked, bird)}. {migrant_clue(marked, bird)}"
+      "You gave {own} to {introduce(marked, bird)}. {decoy_remark(marked, bird)}"
         + stray_remark(marked, bird)
     }
     :overlooked =>
-      "You set aside all that you heard of {introduce(marked, bird)}. {aside_clue(marked, bird)}"
-    :unheard => "You never heard {introduce(marked, bird)}. {coverage_clue(marked, bird)}"
+      "You set aside all that you heard of {introduce(marked, bird)}. {aside_remark(marked, bird)}"
+    :unheard => "You never heard {introduce(marked, bird)}. {coverage_remark(marked, bird)}"
     :found | :strayed => {
       "You found {introduce(marked, bird)} as {own}.{stray_remark(marked, bird)}"
         + guest_remark(marked, bird)
@@ -78,7 +78,7 @@ fn overcount(marked: Review, bird: Size) -> Text {
   }
 }
 
-fn split_clue(marked: Review, bird: Size) -> Text {
+fn barrier_remark(marked: Review, bird: Size) -> Text {
   (first, second) = marked.first_barrier(bird) else return "They never sang at once."
   (one, other) = (name_with_territory(marked.map, first), name_with_territory(marked.map, second))
   if [first, second].filter(record => marked.songs[record].bird != bird) is [intruder] {
@@ -88,7 +88,7 @@ fn split_clue(marked: Review, bird: Size) -> Text {
   }
 }
 
-fn migrant_clue(marked: Review, migrant: Size) -> Text {
+fn decoy_remark(marked: Review, migrant: Size) -> Text {
   decoy = marked.decoys(migrant).first()
     else return "A territory needs songs from one patch on several mornings."
 
@@ -139,15 +139,15 @@ fn guest_remark(marked: Review, bird: Size) -> Text {
   " You also took {names} for it."
 }
 
-fn merger_clue(marked: Review, bird: Size) -> Text {
-  if marked.missed_duet(bird) is some((record, reply)) {
+fn clue_remark(marked: Review, bird: Size) -> Text {
+  if marked.merger_clue(bird) is some((record, reply)) {
     return "The clue was that {record_name(record)} and {record_name(reply)} were heard at once."
   }
 
   "You never heard them at once. Stopping between them might have told them apart."
 }
 
-fn aside_clue(marked: Review, bird: Size) -> Text {
+fn aside_remark(marked: Review, bird: Size) -> Text {
   mornings =
     Set.of(marked.accounts[bird].records.map(record => marked.records[record].time.morning))
   if mornings.size == 1 {
@@ -157,7 +157,7 @@ fn aside_clue(marked: Review, bird: Size) -> Text {
   }
 }
 
-fn coverage_clue(marked: Review, bird: Size) -> Text {
+fn coverage_remark(marked: Review, bird: Size) -> Text {
   perches = marked.wood.birds[bird].perches
   near =
     marked.stops.count(stop => perches.any(perch => perch.is_within(survey.earshot, stop.place)))

@@ -112,9 +112,7 @@ pub fn Review.hosts(self, bird: Size) -> List<Letter> {
   claim never panics
   claim every letter in result { @map.placements.has(:territory(letter)) }
   claim every letter: Letter { result.has(letter) == @is_host(bird, letter) }
-  claim every i in 0..result.size {
-    every j in 0..i { result[j] != result[i] }
-  }
+  claim has_no_repeats(result)
 
   strays = @accounts[bird].strays
   @map.letters().filter(letter => strays.any(stray => @map.placements[stray] == :territory(letter)))
@@ -129,33 +127,24 @@ pub fn Review.trail(self, bird: Size) -> List<Size> {
 
   claim never panics
 
-  // Each record that kept a split bird's territories apart can be looked at.
-  claim every record in 0..@map.placements.size {
-    if @is_in_barrier(bird, record) { result.has(record) }
-  }
-
-  // So can each record that made a migrant's territory look like a resident's.
-  claim every record in 0..@map.placements.size {
-    if @is_decoy(bird, record) { result.has(record) }
-  }
-
-  // So can each of its own records, and each of those that they were taken for. Nothing else is
-  // listed but a clue, and nothing twice.
+  // Each record behind the verdict can be looked at. Nothing else is listed, and nothing twice.
   claim every record: Size { result.has(record) == @is_behind(bird, record) }
   claim has_no_repeats(result)
 
   var records = @in_hosts(bird) + @in_own_territories(bird) + @records_of(bird, :aside)
-  if @missed_duet(bird) is some((_, reply)) { records.push_unique(reply) }
+  if @merger_clue(bird) is some((_, reply)) { records.push_unique(reply) }
   records
 }
 
+// Behind a bird's verdict are its own records and those that they were taken for, any that kept its
+// territories apart or made one look like a resident's, and the other half of a merger's clue.
 pub spec fn Review.is_behind(self, bird: Size, record: Size) -> Bool {
   @songs.get(record) is some(song)
     and (song.bird == bird
       or @is_mistaken_for(bird, record)
       or @is_in_barrier(bird, record)
       or @is_decoy(bird, record)
-      or (bird < @accounts.size and @missed_duet(bird) is some((_, reply)) and reply == record))
+      or (bird < @accounts.size and @merger_clue(bird) is some((_, reply)) and reply == record))
 }
 
 // The record is in one of this bird's hosts, and was sung by the bird that the host stands for.
@@ -347,7 +336,7 @@ pub fn Review.decoys(self, bird: Size) -> List<Size> {
 
 // The clue that could have prevented a merger is a record of the merged bird, and one from the same
 // turn of a bird that it was taken for. She may have put either of them anywhere.
-pub spec fn Review.is_clue(self, bird: Size, record: Size, reply: Size) -> Bool {
+pub spec fn Review.is_merger_clue(self, bird: Size, record: Size, reply: Size) -> Bool {
   @accounts.get(bird) is some(account)
     and account.verdict() is :merged
     and @songs.get(reply) is some(song)
@@ -363,14 +352,14 @@ pub spec fn Review.is_duet(self, bird: Size, other: Size, record: Size, reply: S
     and @records[record].time == @records[reply].time
 }
 
-pub fn Review.missed_duet(self, bird: Size) -> (Size, Size)? {
+pub fn Review.merger_clue(self, bird: Size) -> (Size, Size)? {
   require bird < @accounts.size
 
   claim never panics
-  claim if result is some((record, reply)) { @is_clue(bird, record, reply) }
+  claim if result is some((record, reply)) { @is_merger_clue(bird, record, reply) }
   claim if result is none {
     every record in 0..@records.size {
-      every reply in 0..@records.size { not @is_clue(bird, record, reply) }
+      every reply in 0..@records.size { not @is_merger_clue(bird, record, reply) }
     }
   }
 
