@@ -158,10 +158,7 @@ fn still_comparable(compared: (Letter, Letter)?, map: Grouping) -> (Letter, Lett
   if can_compare(map, first, second) { compared } else { none }
 }
 
-pub fn Desk.selected_letter(self) -> Letter? {
-  :territory(letter) = @grouping.placements[try @selected] else return none
-  letter
-}
+pub fn Desk.selected_letter(self) -> Letter? { @grouping.letter_of(try @selected) }
 
 // Moves the selected record, or its whole territory if that command is waiting. After a record is
 // placed for the first time, the nearest one that's still unplaced is selected.

@@ -4,7 +4,7 @@ import extra/tui { Color, Key, Mods, Run, Style }
 import ./chart { Chart }
 import ./desk { Command, Desk, Notice }
 import ./desk_actions { Action }
-import ./grouping { Letter, letter_name }
+import ./grouping { Grouping, Letter, letter_name }
 import ./layout { bold, is_letter_pressed, muted, name_with_territory, record_name }
 import ./scenery { Scenery }
 import ./season
@@ -201,11 +201,11 @@ fn rivals_text(work: Desk, selected: Size) -> Text {
   names = others.map(rival => name_with_territory(work.grouping, rival))
   in_full = "Heard at once with {names.join(", ")}."
   if in_full.size <= layout.notes_width { return in_full }
-  "At once: {others.map(rival => short_name(work, rival)).join(", ")}."
+  "At once: {others.map(rival => short_name(work.grouping, rival)).join(", ")}."
 }
 
-fn short_name(work: Desk, index: Size) -> Text {
-  :territory(letter) = work.grouping.placements[index] else return record_name(index)
+fn short_name(sorted: Grouping, index: Size) -> Text {
+  letter = sorted.letter_of(index) else return record_name(index)
   "{record_name(index)}{letter_name(letter)}"
 }
 

@@ -112,8 +112,7 @@ fn harm_remark(marked: Review, migrant: Size) -> Text {
 }
 
 fn territory_of(marked: Review, decoy: Size) -> Char {
-  :territory(letter) = marked.map.placements[decoy] else panic("a decoy is in a territory")
-  letter_name(letter)
+  letter_name(marked.map.letter_of(decoy) else panic("a decoy is in a territory"))
 }
 
 fn stray_remark(marked: Review, bird: Size) -> Text {

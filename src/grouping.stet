@@ -127,6 +127,13 @@ fn find_rival(times: [Time], placements: [Placement], record: Size, target: Plac
   none
 }
 
+// Returns none if the record is in no territory.
+pub fn Grouping.letter_of(self, record: Size) -> Letter? {
+  require record < @placements.size
+
+  if @placements[record] is :territory(letter) { letter } else { none }
+}
+
 pub fn Grouping.records_in(self, placement: Placement) -> List<Size> {
   claim every record, each in @placements { result.has(record) == (each == placement) }
   claim every record in result { record < @placements.size }

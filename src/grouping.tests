@@ -28,6 +28,12 @@ test "records that were heard at once can both be set aside" {
   expect placed([:aside, :aside]).records_in(:aside) == [0, 1]
 }
 
+test "only a record that's in a territory has a letter" {
+  grouping = placed([b, :aside])
+  expect grouping.letter_of(0) == 1
+  expect grouping.letter_of(1) is none and grouping.letter_of(2) is none
+}
+
 test "a territory joins another whole, or not at all" {
   var grouping = placed([a, b, b, a])
   expect grouping.move_territory(1, a) fails HeardAtOnce { record: 1, rival: 0 }

@@ -79,7 +79,7 @@ pub fn keys(pairs: [(Str, Str)]) {
 pub fn record_name(index: Size) -> Text { "#{index + 1}" }
 
 pub fn name_with_territory(sorted: Grouping, index: Size) -> Text {
-  :territory(letter) = sorted.placements[index] else return record_name(index)
+  letter = sorted.letter_of(index) else return record_name(index)
   "{record_name(index)} in {letter_name(letter)}"
 }
 

@@ -109,7 +109,8 @@ fn map(walks: Survey, work: Desk, today: [Stop], spots: [Square]) -> Chart {
       old_record_style
     }
 
-    drawing.mark(record.plotted, "♪{record.time.morning}", style)
+    (mark, _) = layout.record_mark(record, :unplaced)
+    drawing.mark(record.plotted, mark, style)
   }
 
   drawing.mark(walks.walker, "@", layout.walker_style)
