@@ -4,11 +4,15 @@ import extra/tui { Color, Key, Mods, Run, Style }
 import ./chart { Chart }
 import ./desk { Command, Desk, Notice }
 import ./desk_actions { Action }
-import ./grouping { Grouping, Letter, letter_name }
-import ./layout { bold, is_letter_pressed, muted, name_with_territory, record_name }
+import ./grouping { Letter, letter_name }
+import ./keys { is_letter_pressed }
+import ./layout
+import ./map_marks
 import ./scenery { Scenery }
 import ./season
+import ./styles { bold, muted }
 import ./survey { Heading, Stop, heard_at }
+import ./wording { name_with_territory, record_name, short_name }
 
 const faint_link_color = Color.numbered(136)
 
@@ -30,7 +34,7 @@ pub fn show(
     title,
     map(work, land, shows_close_pairs),
     count,
-    layout.comparison_text(work, stops),
+    wording.comparison_text(work, stops),
     () => territory_list(work),
   )
   layout.notes(() => notes(work, is_visit))
@@ -75,7 +79,7 @@ fn action_of(key: Key, mods: Mods, is_visit: Bool) -> Action {
     (:backspace | :delete, :plain) | (:char('h'), :ctrl) => :place(:unplaced)
     (:escape | :enter, :plain) => :cancel
     (_, :plain) => {
-      heading = Heading.all.first_where(each => layout.arrow(each) == key) else return :other
+      heading = Heading.all.first_where(each => keys.arrow(each) == key) else return :other
       :select_toward(heading)
     }
     else => :other
@@ -97,15 +101,15 @@ fn letter_action(capital: Char, is_visit: Bool) -> Action {
 
 fn map(work: Desk, land: Scenery, shows_close_pairs: Bool) -> Chart {
   var drawing = Chart.new(_ => chart.paper)
-  layout.draw_stream(edit drawing, land)
+  map_marks.draw_stream(edit drawing, land)
   if shows_close_pairs { draw_close_pairs(edit drawing, work) }
   for letter in work.grouping.letters() {
-    layout.draw_ring(edit drawing, work.records, work.grouping, letter)
+    map_marks.draw_ring(edit drawing, work.records, work.grouping, letter)
   }
 
   selected = work.selected else return drawing
   for rival in rivals(work, selected) {
-    drawing.line(work.records[selected].plotted, work.records[rival].plotted, layout.link_color)
+    drawing.line(work.records[selected].plotted, work.records[rival].plotted, styles.link_color)
   }
 
   // Where records share a square, the one that needs her attention goes on top.
@@ -120,7 +124,7 @@ fn map(work: Desk, land: Scenery, shows_close_pairs: Bool) -> Chart {
 }
 
 fn draw_record(edit drawing: Chart, work: Desk, index: Size, style: Style) {
-  layout.draw_record(edit drawing, work.records[index], work.grouping.placements[index], style)
+  map_marks.draw_record(edit drawing, work.records[index], work.grouping.placements[index], style)
 }
 
 fn draw_close_pairs(edit drawing: Chart, work: Desk) {
@@ -160,7 +164,7 @@ fn territory_row(work: Desk, letter: Letter) -> List<Run> {
   }
 
   [
-    Run { text: "{letter_name(letter)} ", style: layout.letter_badge(letter) },
+    Run { text: "{letter_name(letter)} ", style: styles.letter_badge(letter) },
     Run { text: "{"{members.size}".pad_start(7)} {mornings}" },
   ]
 }
@@ -170,14 +174,14 @@ fn notes(work: Desk, is_visit: Bool) {
     record = work.records[selected]
     sharing = work.records.count(other => other.plotted == record.plotted) - 1
     hidden = if sharing > 0 { " It hides {sharing} more." } else { "" }
-    ui.label("{layout.describe(selected, record)}.{hidden}", style: bold)
+    ui.label("{wording.describe(selected, record)}.{hidden}", style: bold)
     ui.label(rivals_text(work, selected))
   } else {
     ui.text("You have no records, so there's nothing to sort.")
   }
 
   if work.notice is some(notice) {
-    style = if notice is :placed_near(_, _) { bold } else { layout.warning }
+    style = if notice is :placed_near(_, _) { bold } else { styles.warning }
     ui.label(notice_text(work, notice), style: style)
   } else if work.waiting is some(command) {
     (text, style) = prompt(command, work.selected_letter() is not none)
@@ -190,7 +194,7 @@ fn notes(work: Desk, is_visit: Bool) {
 table prompt(command: Command, is_in_territory: Bool) -> (Str, Style) {
   :move_territory | _     => ("Move its whole territory: a-p joins it to another, and x sets it aside.", bold)
   :compare        | true  => ("Compare its territory with another: press a-p, or Escape for none.", bold)
-  :compare        | false => ("To compare, first select a record that's in a territory.", layout.warning)
+  :compare        | false => ("To compare, first select a record that's in a territory.", styles.warning)
 }
 
 // This has one row, so a crowded stop gets shorter wording, which has room for all of a wood's
@@ -202,11 +206,6 @@ fn rivals_text(work: Desk, selected: Size) -> Text {
   in_full = "Heard at once with {names.join(", ")}."
   if in_full.size <= layout.notes_width { return in_full }
   "At once: {others.map(rival => short_name(work.grouping, rival)).join(", ")}."
-}
-
-fn short_name(sorted: Grouping, index: Size) -> Text {
-  letter = sorted.letter_of(index) else return record_name(index)
-  "{record_name(index)}{letter_name(letter)}"
 }
 
 fn notice_text(work: Desk, notice: Notice) -> Text {

@@ -2,8 +2,10 @@
 import extra/term_ui as ui
 import extra/tui { Run }
 import ./app { App, Dialog }
-import ./layout { is_letter_pressed }
+import ./keys { is_letter_pressed }
+import ./layout
 import ./season
+import ./styles
 
 const instructions = [
   (
@@ -54,7 +56,7 @@ fn help(edit state: App) {
   ui.dialog("help", "How Many Wrens", width: :fixed(layout.columns), gap: 1, () => {
     for (heading, paragraph) in instructions {
       ui.column(padding: (1, 0), () => {
-        ui.styled_text([Run { text: "{heading}. ", style: layout.bold }, Run { text: paragraph }])
+        ui.styled_text([Run { text: "{heading}. ", style: styles.bold }, Run { text: paragraph }])
       })
     }
 

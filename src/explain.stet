@@ -1,8 +1,8 @@
 // Puts a review into words.
 import ./grouping { Letter, letter_name }
-import ./layout { name_with_territory, record_name }
 import ./review { Review }
 import ./survey
+import ./wording { name_with_territory, record_name }
 
 // Residents and migrants are numbered separately, from 1.
 pub fn bird_name(marked: Review, bird: Size) -> Text {

@@ -4,8 +4,11 @@ import extra/tui { Color, Run, Style }
 import ./chart { Chart }
 import ./explain
 import ./grid { Square }
-import ./layout { bold, muted, record_name }
+import ./layout
+import ./map_marks
 import ./review { Review }
+import ./styles { bold, muted }
+import ./wording { record_name }
 
 // These have an item for each resident that a wood can have.
 const territory_tints: List<u8> = [17, 52, 22, 53, 58, 23, 94, 54, 24]
@@ -96,7 +99,7 @@ fn caption(marked: Review, index: Size) -> Text {
 }
 
 fn trail_row(marked: Review, record: Size) {
-  (mark, color) = layout.record_mark(marked.records[record], marked.map.placements[record])
+  (mark, color) = map_marks.record_mark(marked.records[record], marked.map.placements[record])
   singer = explain.singer(marked, record)
   ui.styled_text(
     [
@@ -118,14 +121,14 @@ fn map(marked: Review, cast: [Size], records: [Size], selected: Size? = none) ->
     if land.get(square) is some(owner) { :numbered(territory_tints[owner]) } else { chart.paper }
   })
 
-  layout.draw_stream(edit drawing, marked.wood.scenery)
+  map_marks.draw_stream(edit drawing, marked.wood.scenery)
 
   // The dots still show a territory on a terminal that has too few colors for its tint.
   for square, _ in land { drawing.mark(square, "· ", shading_style) }
 
   for letter in marked.map.letters() {
     if records.any(record => marked.map.placements[record] == :territory(letter)) {
-      layout.draw_ring(edit drawing, marked.records, marked.map, letter)
+      map_marks.draw_ring(edit drawing, marked.records, marked.map, letter)
     }
   }
 
@@ -162,11 +165,11 @@ fn sign_territory(
 fn point_out(edit drawing: Chart, marked: Review, index: Size) -> [Square; 3] {
   (record, perch) = (marked.records[index], marked.songs[index].perch)
   draw_record(edit drawing, marked, index, Style { bold: true, reverse: true })
-  drawing.mark(record.heard_from, "@", layout.walker_style)
+  drawing.mark(record.heard_from, "@", styles.walker_style)
   drawing.mark(perch, "◆", truth_style)
   [record.plotted, record.heard_from, perch]
 }
 
 fn draw_record(edit drawing: Chart, marked: Review, record: Size, style: Style) {
-  layout.draw_record(edit drawing, marked.records[record], marked.map.placements[record], style)
+  map_marks.draw_record(edit drawing, marked.records[record], marked.map.placements[record], style)
 }

@@ -4,8 +4,10 @@ import ./app { App }
 import ./desk_view
 import ./dialogs
 import ./grouping { adds_only_unplaced }
-import ./layout { is_letter_pressed }
+import ./keys { is_letter_pressed }
+import ./layout
 import ./review_view
+import ./styles
 import ./survey
 import ./walk_view
 
@@ -55,9 +57,9 @@ pub fn show(edit state: App) {
 
 fn screen(edit state: App) {
   ui.row(width: :fixed(layout.columns), padding: (1, 0), () => {
-    ui.label("How Many Wrens · wood {state.number}", style: layout.bold)
+    ui.label("How Many Wrens · wood {state.number}", style: styles.bold)
     ui.spacer()
-    ui.label("? help", style: layout.muted)
+    ui.label("? help", style: styles.muted)
   })
 
   match edit state.phase {

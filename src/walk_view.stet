@@ -6,9 +6,13 @@ import ./chart { Chart }
 import ./comparison
 import ./desk { Desk }
 import ./grid { Square }
-import ./layout { bold, is_letter_pressed, muted }
+import ./keys { is_letter_pressed }
+import ./layout
+import ./map_marks
 import ./season
+import ./styles { bold, muted }
 import ./survey { Heading, Stop, Survey, heard_at }
+import ./wording
 
 // A spot has both of the compared territories in earshot. Its mark shows even without colors.
 const spot_mark = "░░"
@@ -30,7 +34,7 @@ pub fn show(edit state: App) {
   draw(state.survey, state.desk)
   if is_letter_pressed('t') { return state.visit_desk() }
   for heading in Heading.all {
-    if ui.is_pressed(layout.arrow(heading)) { state.step(heading) }
+    if ui.is_pressed(keys.arrow(heading)) { state.step(heading) }
   }
 
   if ui.is_pressed(:char(' ')) { state.listen() }
@@ -46,7 +50,7 @@ fn draw(walks: Survey, work: Desk) {
     title,
     map(walks, work, today, spots else []),
     "Notebook",
-    layout.comparison_text(work, walks.stops),
+    wording.comparison_text(work, walks.stops),
     () => notebook(walks, work, today),
   )
   layout.notes(() => {
@@ -82,19 +86,19 @@ fn map(walks: Survey, work: Desk, today: [Stop], spots: [Square]) -> Chart {
   for spot in spots { drawing.mark(spot, spot_mark, spot_style) }
   drawing.ring([walks.walker], F64(survey.earshot) + 0.3, earshot_color)
   for letter in work.grouping.letters() {
-    layout.draw_ring(edit drawing, work.records, work.grouping, letter)
+    map_marks.draw_ring(edit drawing, work.records, work.grouping, letter)
   }
 
   if today.last() is some(stop) {
     plots = heard_at(walks.records, stop.time).map(index => walks.records[index].plotted)
     for index, plot in plots {
-      for other in plots[..index] { drawing.line(plot, other, layout.link_color) }
+      for other in plots[..index] { drawing.line(plot, other, styles.link_color) }
     }
   }
 
   for index, placement in work.grouping.placements {
     if placement is not :unplaced {
-      layout.draw_record(edit drawing, work.records[index], placement, Style {})
+      map_marks.draw_record(edit drawing, work.records[index], placement, Style {})
     }
   }
 
@@ -102,18 +106,18 @@ fn map(walks: Survey, work: Desk, today: [Stop], spots: [Square]) -> Chart {
   for index in work.grouping.records_in(:unplaced) {
     record = work.records[index]
     style = if record.time == today.last()?.time {
-      Style { color: layout.link_color, bold: true }
+      Style { color: styles.link_color, bold: true }
     } else if record.time.morning == walks.now.morning {
       new_record_style
     } else {
       old_record_style
     }
 
-    (mark, _) = layout.record_mark(record, :unplaced)
+    (mark, _) = map_marks.record_mark(record, :unplaced)
     drawing.mark(record.plotted, mark, style)
   }
 
-  drawing.mark(walks.walker, "@", layout.walker_style)
+  drawing.mark(walks.walker, "@", styles.walker_style)
   drawing
 }
 

@@ -60,7 +60,7 @@ test "the walk shows her map, with each placed record as it is at the desk" {
 
   for letter in 0..3 {
     expect walk.any(row => row.any(run => {
-      run.style.color == layout.letter_color(letter)
+      run.style.color == styles.letter_color(letter)
         and run.text.char_list().any(c => c is '⠁'..='⣿')
     }))
   }
