@@ -1,18 +1,16 @@
 // Plays with Caps Lock on.
 import clock { FakeRandom }
 import ./app { App, Dialog }
-import ./player { Player, down, right }
+import ./player { Player, down, end_all_mornings, first_map, first_walk, right }
 
 test "a map can be made with capitals alone" {
-  var learner = Player.after_short_survey(36)
-  learner.place_all("AXCXBCXBX")
+  var learner = Player.at_last_desk(first_map.upper_ascii())
   screen = learner.press("")
   expect screen.contains("All placed, with 4 set aside") and screen.contains("Your count: 3")
 }
 
 test "a capital W joins a whole territory, and a capital U undoes that" {
-  var learner = Player.after_short_survey(36)
-  learner.place_all("axcxbcxbx")
+  var learner = Player.at_last_desk(first_map)
   before = learner.desk().grouping
   learner.select(4)
   expect learner.press("WA").contains("Your count: 2")
@@ -30,20 +28,19 @@ test "a capital Y or N answers a question" {
 }
 
 test "at the desk, N is a territory" {
-  var learner = Player.after_short_survey(36)
-  learner.place_all(each("n", "N"))
+  var learner = Player.at_last_desk(each("n", "N"))
   expect learner.desk().grouping.placements[0] == :territory(13)
 }
 
 // A game in stages. Each has the keys that lead on to it, and something that it shows.
 const stages: List<(Text, Text)> = [
   ("", "It's first light"),
-  (right.repeat(10) + " ".repeat(4), "9 records so far"),
+  (first_walk, "9 records so far"),
   ("t", "t back to the walk"),
   ("a" + "x".repeat(8) + "bv", "Compare its territory"),
   ("a", "B and A"),
   ("t", "B and A"),
-  ("\ry".repeat(5) + "u".repeat(10), "9 of 9 still to place"),
+  (end_all_mornings + "u".repeat(10), "9 of 9 still to place"),
   ("axc" + "x".repeat(6), "All placed"),
   ("pw", "Move its whole territory"),
   ("\r", "Hand in your map?"),

@@ -1,7 +1,8 @@
 // Compares territories through the screen.
-import ./grid { Square }
-import ./player { Player, cells_of, left, right, second_walk, up }
 import ./app
+import ./grid { Square }
+import ./player { Player, end_all_mornings, left, right, second_walk, up }
+import ./screen_reader { comparison_row, notice_row }
 
 const a_and_b = "A and B over 4 stops: at once 0, only A 1, only B 2, neither 1."
 const b_and_c = "B and C over 4 stops: at once 1, only B 1, only C 1, neither 1."
@@ -16,16 +17,16 @@ fn comparing_a_with_b() -> Player {
 // This adds #10 in D, #14 in A, and #13 and #15 in C, and sets the other three aside.
 fn with_second_map() -> Player {
   var learner = comparing_a_with_b()
-  _ = learner.press(second_walk() + "t")
+  _ = learner.press(second_walk + "t")
   for index, key in "dxxcacx".char_list() { _ = learner.press_on(9 + index, "{key}") }
   learner
 }
 
-fn shows_comparison(screen: Str) -> Bool { screen.lines()[18].contains(" and ") }
+fn shows_comparison(screen: Str) -> Bool { screen.lines()[comparison_row].contains(" and ") }
 
 test "v and a letter compare two territories, and a refusal is shown beside that" {
   var learner = Player.with_first_map()
-  first_map = learner.desk().grouping
+  before = learner.desk().grouping
   expect learner.press("").contains("v compare")
   expect learner.press_on(4, "V").contains("Compare its territory with another")
   expect learner.press("C").contains(b_and_c)
@@ -35,7 +36,7 @@ test "v and a letter compare two territories, and a refusal is shown beside that
   expect not shows_comparison(learner.press("v"))
   expect not shows_comparison(learner.press("v" + each("e", "b")))
   expect learner.press_on(0, "vb").contains(a_and_b)
-  expect learner.desk().grouping == first_map
+  expect learner.desk().grouping == before
 }
 
 test "the v that ends one comparison can start the next" {
@@ -61,9 +62,9 @@ test "any other key cancels a v, and then acts as usual" {
 
 test "no letter from a to p moves a record straight after v, whatever is selected" {
   set_time_limit(120s)
-  var learner = Player.after_first_walk()
+  var learner = Player.on_first_visit()
   learner.place_all("axcxbc")
-  _ = learner.press(each("", "t" + "\ry".repeat(5)))
+  _ = learner.press(each("", "t" + end_all_mornings))
   map = learner.desk().grouping
   _ = learner.press_on(each(0..9), each("v", "wv", "vv"))
   for letter in "abcdefghijklmnopABCDEFGHIJKLMNOP".chars {
@@ -83,7 +84,7 @@ test "v starts nothing on a record that's in no territory, but still ends a comp
 }
 
 test "v says why it can't compare, and the letter after it moves nothing" {
-  var learner = Player.after_first_walk()
+  var learner = Player.on_first_visit()
   before = learner.press("ab")
   expect learner.desk().selected == 7
   expect learner.desk().grouping.records_in(:unplaced) == [1, 2, 3, 5, 6, 7, 8]
@@ -119,7 +120,7 @@ test "Escape cancels a waiting w, and ends no comparison" {
 test "whichever key left the desk waiting, Escape takes down its prompt and changes nothing else" {
   set_time_limit(120s)
   var learner = Player.with_first_map()
-  _ = learner.press_on(0, "vb" + each("", "t" + "\ry".repeat(5)))
+  _ = learner.press_on(0, "vb" + each("", "t" + end_all_mornings))
   selected = each(1, 4)
   learner.select(selected)
   for key in player.all_keys() {
@@ -127,7 +128,7 @@ test "whichever key left the desk waiting, Escape takes down its prompt and chan
     _ = trial.press(key)
     if trial.state.desk.waiting is none { continue }
     work = trial.desk()
-    expect trial.press("\x1b").lines()[21].contains("All placed")
+    expect trial.press("\x1b").lines()[notice_row].contains("All placed")
     now = trial.desk()
     expect now.grouping == work.grouping and now.selected == work.selected
     expect now.compared == work.compared
@@ -140,7 +141,7 @@ test "whichever key left the desk waiting, Escape takes down its prompt and chan
 
 test "a comparison stays up on the next morning, and leaves out stops that she hasn't sorted" {
   var learner = comparing_a_with_b()
-  expect learner.press(second_walk()).contains(a_and_b)
+  expect learner.press(second_walk).contains(a_and_b)
   expect learner.press("t").contains(a_and_b)
 }
 
@@ -155,16 +156,16 @@ test "a spot reaches exactly 140 m from the farthest record" {
 test "the spots stand out from the ground covered today, and go with the comparison" {
   var learner = comparing_a_with_b()
   expect learner.press("t").contains("Both are in earshot here.")
-  rows = learner.frame().runs()
+  shown = learner.shown_map()
 
   // These are a spot and another square, within today's earshot and then beyond it.
   squares = [(9, 3), (14, 8), (4, 2), (22, 8)].map(((x, y)) => Square { x, y })
-  cells = squares.map(square => cells_of(rows, square)[0])
-  expect cells.map(cell => cell.0 == '░') == [true, false, true, false]
-  expect Set.of(cells.map(cell => "{cell.1.background}")).size == 4
+  cells = squares.map(square => shown.at(square)[0])
+  expect cells.map(cell => cell.sign == '░') == [true, false, true, false]
+  expect Set.of(cells.map(cell => "{cell.style.background}")).size == 4
 
   screen = learner.press("tvt")
-  expect cells_of(learner.frame().runs(), squares[0])[0].0 != '░'
+  expect learner.shown_map().at(squares[0])[0].sign != '░'
   expect not screen.contains("both in earshot") and not screen.contains("Both are")
 }
 

@@ -2,7 +2,8 @@ import random
 import ./app { App }
 import ./fixtures { desk_of }
 import ./grid { Square }
-import ./player { Player, ctrl_h, delete, left, right }
+import ./player { Player, ctrl_h, delete, end_all_mornings, left, right }
+import ./screen_reader { record_row, rivals_row }
 import ./season { Time }
 import ./survey { Record }
 
@@ -62,19 +63,19 @@ test "w joins territories, u undoes that, and Backspace unplaces" {
 
 test "Ctrl-H unplaces a record, and w and Delete a whole territory" {
   var learner = Player.with_first_map()
-  first_map = learner.desk().grouping
+  before = learner.desk().grouping
   expect learner.press_on(4, ctrl_h).contains("Your count: 3")
   expect learner.desk().grouping.records_in(:unplaced) == [4]
   expect learner.press("uw" + delete).contains("Your count: 2")
   expect learner.desk().grouping.records_in(:unplaced) == [4, 7]
   _ = learner.press("u")
-  expect learner.desk().grouping == first_map
+  expect learner.desk().grouping == before
 }
 
 test "Ctrl-H and Delete do just what Backspace does, after any key and at both desks" {
   set_time_limit(120s)
   var learner = Player.with_first_map()
-  _ = learner.press_on(4, "vc" + each("", "t" + "\ry".repeat(5)))
+  _ = learner.press_on(4, "vc" + each("", "t" + end_all_mornings))
   for first in player.all_keys() {
     var before = copy learner
     _ = before.press(first)
@@ -97,7 +98,7 @@ test "Tab and Shift-Tab go through the records in order" {
 
 test "the desk follows the last morning, even if nothing was heard" {
   var learner = Player.of(App.new(1))
-  expect learner.press("\ry".repeat(5)).contains("You have no records")
+  expect learner.press(end_all_mornings).contains("You have no records")
 }
 
 test "an unfinished map isn't handed in, and a record that needs a place is selected" {
@@ -117,8 +118,8 @@ test "all six songs that were heard with a record are named, with their territor
   // Setting them all aside leaves #183 selected.
   _ = learner.press("x".repeat(184) + "\x1b[Z".repeat(5))
   lines = learner.press("a\tb\tc\td\te\tf\tg").lines()
-  expect lines[19].contains("Record #184")
-  expect lines[20].trim() == "At once: #178A, #179B, #180C, #181D, #182E, #183F."
+  expect lines[record_row].contains("Record #184")
+  expect lines[rivals_row].trim() == "At once: #178A, #179B, #180C, #181D, #182E, #183F."
 }
 
 // A wood has up to eight residents and three migrants, and a morning has room for twelve stops.
@@ -179,7 +180,7 @@ test "the desk cuts off nothing and names each rival, however many birds sang at
       expected.push("{index + 1}{letter}")
     }
 
-    expect records_named_in(screen.lines()[20]) == expected
+    expect records_named_in(screen.lines()[rivals_row]) == expected
   }
 }
 

@@ -6,6 +6,7 @@ import ./fixtures
 import ./grid { Square }
 import ./grouping { Letter, Placement, letter_name }
 import ./player { Player, down, left, right, up }
+import ./screen_reader { comparison_row }
 import ./season
 import ./survey { Record, Stop }
 
@@ -148,7 +149,7 @@ fn Game.check(self, screen: Str) {
   expect state.desk.grouping.placements == @model.map
   expect not screen.contains("…")
 
-  caption = screen.lines()[18]
+  caption = screen.lines()[comparison_row]
   expect if @model.comparison() is some(text) {
     caption.contains(text)
   } else {
@@ -173,11 +174,10 @@ fn Game.walk(edit self, keys: Str) {
   expect screen.contains("No spot has both in earshot.") == (is_comparing and spots.is_empty())
 
   // Only a spot is blue, whatever is drawn on it.
-  rows = @learner.frame().runs()
+  shown = @learner.shown_map()
   square = Square { x: @rng.below(grid.columns), y: @rng.below(grid.rows) }
   for each in spots.first_items(2) + spots.last_items(2) + [square] {
-    background = player.cells_of(rows, each)[1].1.background
-    expect (background is :numbered(17 | 19)) == spots.has(each)
+    expect (shown.style_at(each).background is :numbered(17 | 19)) == spots.has(each)
   }
 }
 

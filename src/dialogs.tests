@@ -1,4 +1,4 @@
-import ./player { Player, down, right }
+import ./player { Player, down, end_all_mornings, first_map, right }
 
 test "the instructions fit on the screen, and keep keys from the walk" {
   var learner = Player.of(App.new(1))
@@ -41,8 +41,7 @@ test "q asks first only if there's work to lose" {
 
 // This is the page of Wren 1, with its second record selected.
 fn learner_in_review() -> Player {
-  var learner = Player.after_short_survey(36)
-  learner.place_all("axcxbcxbx")
+  var learner = Player.at_last_desk(first_map)
   _ = learner.press("\ry")
   learner.turn_to("Wren 1")
   expect learner.press(down).contains("#5, morning 1")
@@ -78,7 +77,7 @@ test "a yes quits from the review" {
 
 test "q asks even in the review of a survey that made no stops" {
   var learner = Player.of(App.new(1))
-  expect learner.press("\ry".repeat(5) + "\ry").contains("The real territories")
+  expect learner.press(end_all_mornings + "\ry").contains("The real territories")
   expect learner.press("q").contains("Quit?") and not learner.session.has_quit()
 }
 
@@ -112,8 +111,7 @@ test "Enter pressed twice asks before it hands in the map" {
 
 test "no key hands in a finished map but a yes to that question" {
   set_time_limit(120s)
-  var learner = Player.after_short_survey(36)
-  learner.place_all("axcxbcxbx")
+  var learner = Player.at_last_desk(first_map)
   before = learner.press_on(4, each("", "w", "v", "?", "q", "\r", "\r\r", "\rn", "\r?", "\rq"))
   expect learner.state.phase is :at_last_desk
   for key in player.all_keys() {
@@ -125,8 +123,7 @@ test "no key hands in a finished map but a yes to that question" {
 }
 
 test "a no to handing in leaves her map, selection, comparison and undo as they were" {
-  var learner = Player.after_short_survey(36)
-  learner.place_all("axcxbcxbx")
+  var learner = Player.at_last_desk(first_map)
   expect learner.press_on(4, "vc").contains("B and C over 4 stops")
   (work, before) = (learner.desk(), learner.frame().runs())
 
@@ -147,7 +144,7 @@ test "an Escape that closes a dialog doesn't reach the desk behind it" {
 
 test "a y in a window that's too small doesn't hand in the map" {
   var learner = Player.with_first_map()
-  expect learner.press("t" + "\ry".repeat(5) + "\r").contains("Hand in your map?")
+  expect learner.press("t" + end_all_mornings + "\r").contains("Hand in your map?")
   learner.session.resize((80, 23))
   _ = learner.press("y")
   learner.session.resize((80, 24))

@@ -3,7 +3,7 @@ import ./app { App }
 import ./desk { Desk }
 import ./fixtures { full_survey, review_of }
 import ./grouping { Placement }
-import ./player { Player, down, left, right, up }
+import ./player { Player, down, end_all_mornings, first_walk, left, right, up }
 import ./season
 
 const keys = [
@@ -48,7 +48,7 @@ fn expect_rivals_apart(work: Desk) {
 test "no keys break a walk or the desk" (seed: u32, starts_at_desk: Bool, choices: List<u8>) {
   set_time_limit(120s)
   var learner = Player.of(App.new(seed))
-  if starts_at_desk { learner = Player.after_walks(seed, full_survey(seed)) }
+  if starts_at_desk { learner = Player.skipping_walks(seed, full_survey(seed)) }
 
   for choice in choices {
     expect_whole(learner.press(keys[choice % keys.size]))
@@ -64,9 +64,9 @@ test "no keys break a walk or the desk" (seed: u32, starts_at_desk: Bool, choice
 test "no key throws away the walks or the map before it's handed in" {
   set_time_limit(120s)
   var learner = Player.of(App.new(36))
-  _ = learner.press(right.repeat(10) + " ".repeat(4))
+  _ = learner.press(first_walk)
   is_at_desk = each(false, true)
-  if is_at_desk { _ = learner.press("\ry".repeat(season.mornings) + "xxx") }
+  if is_at_desk { _ = learner.press(end_all_mornings + "xxx") }
 
   records = copy learner.state.survey.records
   for key in player.all_keys() {

@@ -42,7 +42,7 @@ test "in the review, q and y are a success, and Ctrl-C doesn't ask" {
   run_as_written()
   Env.arguments = ["--wood", "36"]
   (keys, status) = each(("qy", 0), ("\x03", 130), ("q\x03", 130), ("n\x03", 130))
-  Stdin.after(1s, "\r" + player.right.repeat(10) + " ".repeat(4) + "\ry".repeat(5))
+  Stdin.after(1s, "\r" + player.first_walk + player.end_all_mornings)
   Stdin.after(2s, "x".repeat(9) + "\ry")
   Stdin.after(3s, keys)
   expect main() == status and Stdout.out.contains("The real territories")

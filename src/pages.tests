@@ -1,6 +1,5 @@
 // Reads the review's pages off the screen, and checks their words against their records.
 import extra/term_ui as ui
-import extra/tui
 import ./app { App }
 import ./chart
 import ./explain { bird_name }
@@ -9,8 +8,9 @@ import ./fixtures {
 }
 import ./grid { Square }
 import ./grouping
-import ./player { Player, down, right, second_walk }
+import ./player { Player, down, end_all_mornings, right, second_walk }
 import ./review { Review }
+import ./screen_reader { ShownMap, caption_row, first_words_row, title_row }
 import ./season
 
 const never_at_once = "They never sang at once."
@@ -20,7 +20,7 @@ const signs = ['①', '②', '③', '④', '⑤', '⑥', '⑦', '⑧']
 
 // Joins up the three rows under the map.
 fn words(edit learner: Player) -> Text {
-  learner.press("").lines()[19..22].map(line => line.trim()).join(" ").trim()
+  learner.press("").lines()[first_words_row..caption_row].map(line => line.trim()).join(" ").trim()
 }
 
 // Selects each row of the page's list in turn, and returns them in the form "A1 #1 Wren 1".
@@ -36,26 +36,15 @@ fn rows(edit learner: Player) -> List<Text> {
   }
 }
 
-// Makes these nine records, and presses one key of `placements` for each, in order.
-//   5:10  #1 Wren 1, #2 Migrant 1
-//   5:20  #3 Wren 5, #4 Migrant 1
-//   5:30  #5 Wren 1, #6 Wren 5, #7 Migrant 1
-//   5:40  #8 Wren 1, #9 Migrant 1
-fn desk_in_wood_36(placements: Str) -> Player {
-  var learner = Player.after_short_survey(36)
-  learner.place_all(placements)
-  learner
-}
-
 fn page_in_wood_36(placements: Str, title: Str) -> (Text, List<Text>) {
-  var learner = desk_in_wood_36(placements)
+  var learner = Player.at_last_desk(placements)
   _ = learner.press("\ry")
   learner.turn_to(title)
   (words(edit learner), rows(edit learner))
 }
 
 test "a split names the same two records that the desk refused to join" {
-  var learner = desk_in_wood_36("abcxbcxbx")
+  var learner = Player.at_last_desk("abcxbcxbx")
   expect learner.press("\twb").contains("#1 and #2 in B were heard at once")
   expect learner.press("\ry").contains("Wren 1    split      +1")
   learner.turn_to("Wren 1: split")
@@ -86,7 +75,7 @@ test "a neighbor's stray can be in a barrier" {
 }
 
 test "a barrier is named even if a third territory could have joined either side" {
-  var learner = desk_in_wood_36("acdxbdxcx")
+  var learner = Player.at_last_desk("acdxbdxcx")
   expect learner.press("\ry").contains("Wren 1    split      +2")
   learner.turn_to("Wren 1: split")
   said = words(edit learner)
@@ -126,8 +115,8 @@ test "a merger's page lists both records of its clue, though one is in another t
 // Makes those nine records and #10 to #16 from morning 2, and hands in a map of them. #11 and #16
 // are Migrant 2's, and #13 is Wren 5's.
 fn review_of_two_mornings(placements: Str) -> Player {
-  var learner = Player.after_first_walk()
-  _ = learner.press(second_walk() + "\ry".repeat(4))
+  var learner = Player.on_first_visit()
+  _ = learner.press(second_walk + "\ry".repeat(4))
   learner.place_all(placements)
   _ = learner.press("\ry")
   learner
@@ -151,7 +140,7 @@ test "a counted migrant's page names the song from another morning, which can be
     == "You gave D to Migrant 1 (here on morning 1 only). "
       + "D had another morning's song, but #16 was Migrant 2."
   expect rows(edit learner) == migrant_in_d + ["D2 #16 Migrant 2"]
-  expect is_highlighted(learner.frame(), learner.state.survey.records[15].plotted)
+  expect learner.shown_map().is_highlighted(learner.state.survey.records[15].plotted)
 }
 
 test "a migrant that sang a decoy isn't called harmless, even if it isn't the first decoy" {
@@ -256,19 +245,6 @@ fn records_named_in(said: Str) -> List<Size> {
   })
 }
 
-// Returns the style of each square of the map, by row and then by column. It's that of the square's
-// second cell, since @ or ◆ may be drawn on its first.
-fn styles_of(frame: tui.Frame) -> List<List<tui.Style>> {
-  frame.runs()[2..2 + grid.rows].map(runs => {
-    cells = runs.flat_map(run => List.filled(run.text.char_count(), run.style))
-    List.filled_by(grid.columns, x => cells[2 + 2 * x])
-  })
-}
-
-fn is_highlighted(frame: tui.Frame, square: Square) -> Bool {
-  styles_of(frame)[square.y][square.x].reverse
-}
-
 test "each record that a page names can be selected, in its list and on its map" (seed: u32) {
   set_time_limit(120s)
   var marked = each(random_review(seed), review_of_mixed_migrants(seed))
@@ -282,7 +258,7 @@ test "each record that a page names can be selected, in its list and on its map"
       learner.state.phase = :reviewing(marked)
       frame = learner.frame()
       expect ui.highlighted_text(frame).contains("#{record + 1} ")
-      expect is_highlighted(frame, marked.records[record].plotted)
+      expect ShownMap(frame).is_highlighted(marked.records[record].plotted)
     }
   }
 }
@@ -301,7 +277,7 @@ test "each page shows its words whole, and a row for each record behind it" (see
       "{name.pad_end(10)}{account.verdict().label.pad_end(10)}{change.pad_start(3)}"
     )
 
-    expect learner.press(right).lines()[1].contains("{name}: {account.verdict().label}")
+    expect learner.press(right).lines()[title_row].contains("{name}: {account.verdict().label}")
     expect words(edit learner) == explain.verdict(marked, bird)
     expect rows(edit learner) == marked.trail(bird).map(record => {
       sign = if marked.map.placements[record] is :territory(letter) {
@@ -315,17 +291,13 @@ test "each page shows its words whole, and a row for each record behind it" (see
   }
 }
 
-fn cells_at(lines: [Str], square: Square) -> (Char, Char) {
-  cells = lines[2 + square.y].char_list()
-  (cells[1 + 2 * square.x], cells[2 + 2 * square.x])
-}
-
 // Whichever mark the caption gives for her stop or for the perch is on the map, at that place.
-fn expect_pointed_out(lines: [Str], marked: Review, index: Size) {
-  (record, perch, caption) = (marked.records[index], marked.songs[index].perch, lines[22])
+fn expect_pointed_out(screen: Str, shown: ShownMap, marked: Review, index: Size) {
+  (record, perch) = (marked.records[index], marked.songs[index].perch)
+  caption = screen.lines()[caption_row]
   expect caption.contains("#{index + 1}, morning {record.time.morning} at {record.time.clock()}:")
-  expect caption.contains("you stood at {cells_at(lines, record.heard_from).0},")
-  expect cells_at(lines, perch).0 == '◆'
+  expect caption.contains("you stood at {shown.at(record.heard_from)[0].sign},")
+  expect shown.at(perch)[0].sign == '◆'
   if record.heard_from == perch {
     expect caption.contains("right where the bird sang")
   } else {
@@ -353,9 +325,9 @@ test "a caption is true to its map, however the stop, the perch and the plot ove
   for row, record in marked.trail(0) {
     marked.row = row
     learner.state.phase = :reviewing(marked)
-    frame = learner.frame()
-    expect_pointed_out(frame.text().lines(), marked, record)
-    expect is_highlighted(frame, marked.records[record].plotted)
+    shown = learner.shown_map()
+    expect_pointed_out(learner.press(""), shown, marked, record)
+    expect shown.is_highlighted(marked.records[record].plotted)
   }
 }
 
@@ -372,26 +344,24 @@ test "a page's map has just its list's records, and points out the selected one"
     if trail.is_empty() { continue }
     marked.row = row % trail.size
     learner.state.phase = :reviewing(marked)
-    screen = learner.press("")
-    lines = screen.lines()
-
-    expect_pointed_out(lines, marked, trail[marked.row])
+    shown = learner.shown_map()
+    expect_pointed_out(learner.press(""), shown, marked, trail[marked.row])
 
     // A record's second cell is its morning. Only a real territory's number may cover that.
     for square in grid.all_squares() {
-      (first, second) = cells_at(lines, square)
+      [first, second] = shown.at(square)
       here = trail.map(each => marked.records[each]).filter(each => each.plotted == square)
       if here.is_empty() {
-        expect not second.is_digit()
-      } else if not signs.has(first) {
-        expect here.any(each => "{each.time.morning}" == "{second}")
+        expect not second.sign.is_digit()
+      } else if not signs.has(first.sign) {
+        expect here.any(each => "{each.time.morning}" == "{second.sign}")
       }
     }
   }
 }
 
 test "a merger's map has the real territories of both birds" {
-  var learner = desk_in_wood_36("axcxbxxcx")
+  var learner = Player.at_last_desk("axcxbxxcx")
   _ = learner.press("\ry")
   learner.turn_to("Wren 5: merged")
   screen = learner.press("")
@@ -401,23 +371,15 @@ test "a merger's map has the real territories of both birds" {
 test "a page doesn't point to a missing @ when the bird sang from where she stood" {
   // In wood 131, Wren 4 sings from the west gate at the first stop.
   var learner = Player.of(App.new(131))
-  _ = learner.press(" " + "\ry".repeat(5) + "x\ry")
+  _ = learner.press(" " + end_all_mornings + "x\ry")
   lines = learner.press(right).lines()
-  expect cells_at(lines, Square { x: 0, y: 8 }).0 == '◆'
-  expect lines[22].trim() == "#1, morning 1 at 5:00: you stood at ◆, right where the bird sang."
-}
-
-// Returns the squares of the map whose two cells begin with this mark.
-fn squares_marked(screen: Str, mark: Str) -> List<Square> {
-  lines = screen.lines()
-  grid.all_squares().filter(square => {
-    (first, second) = cells_at(lines, square)
-    "{first}{second}".starts_with(mark)
-  })
+  expect learner.shown_map().at(Square { x: 0, y: 8 })[0].sign == '◆'
+  expect lines[caption_row].trim()
+    == "#1, morning 1 at 5:00: you stood at ◆, right where the bird sang."
 }
 
 fn page_with_all_aside(wood: u32, title: Str) -> Player {
-  var learner = Player.after_short_survey(wood)
+  var learner = Player.at_last_desk(wood: wood)
   _ = learner.press("x".repeat(learner.desk().records.size) + "\ry")
   learner.turn_to(title)
   learner
@@ -425,8 +387,8 @@ fn page_with_all_aside(wood: u32, title: Str) -> Player {
 
 test "a wren's number isn't hidden by the perch that it sang from" {
   var learner = page_with_all_aside(6, "Wren 1")
-  screen = learner.press("")
-  for mark in ["①", "@", "◆", "x1"] { expect squares_marked(screen, mark).size == 1 }
+  shown = learner.shown_map()
+  for mark in ["①", "@", "◆", "x1"] { expect shown.squares_marked(mark).size == 1 }
 }
 
 test "a wren's number isn't hidden by where she stood" {
@@ -434,7 +396,7 @@ test "a wren's number isn't hidden by where she stood" {
   for record in ["#2 ", "#4 ", "#7 "] {
     frame = learner.frame()
     expect ui.highlighted_text(frame).contains(record)
-    for mark in ["③", "@", "◆"] { expect squares_marked(frame.text(), mark).size == 1 }
+    for mark in ["③", "@", "◆"] { expect ShownMap(frame).squares_marked(mark).size == 1 }
     _ = learner.press(down)
   }
 }
@@ -443,8 +405,8 @@ test "a wren's number isn't hidden by where she stood" {
 fn expect_numbered(marked: Review, bird: Size) {
   var learner = Player.of(App { ..App.new(1), phase: :reviewing(marked) })
   frame = learner.frame()
-  (screen, styles, trail) = (frame.text(), styles_of(frame), marked.trail(bird))
-  tinted = grid.all_squares().filter(square => styles[square.y][square.x].background != chart.paper)
+  (screen, shown, trail) = (frame.text(), ShownMap(frame), marked.trail(bird))
+  tinted = grid.all_squares().filter(square => shown.style_at(square).background != chart.paper)
   grounds = tinted.group_by(square => marked.wood.owner(square) else panic("a tint has an owner"))
   expect grounds.has(bird) == marked.accounts[bird].is_resident
 
@@ -452,15 +414,15 @@ fn expect_numbered(marked: Review, bird: Size) {
   if trail.get(marked.row) is some(selected) {
     record = marked.records[selected]
     pointed_out = [record.plotted, record.heard_from, marked.songs[selected].perch]
-    expect_pointed_out(screen.lines(), marked, selected)
-    expect is_highlighted(frame, record.plotted)
+    expect_pointed_out(screen, shown, marked, selected)
+    expect shown.is_highlighted(record.plotted)
   }
 
   taken = pointed_out + trail.map(record => marked.records[record].plotted)
   for owner, sign in signs {
     expect screen.count("{sign}") == if grounds.has(owner) { 1 } else { 0 }
     ground = grounds.get(owner) else continue
-    numbered = squares_marked(screen, "{sign}")[0]
+    numbered = shown.squares_marked("{sign}")[0]
     expect ground.has(numbered) and not pointed_out.has(numbered)
     expect not taken.has(numbered) or ground.all(square => taken.has(square))
   }

@@ -1,12 +1,13 @@
 // Places the near records with r, through the screen.
 import ./app { App }
 import ./grouping { letter_name }
-import ./player { Player, right, second_walk, up }
+import ./player { Player, end_all_mornings, first_map, second_walk, up }
+import ./screen_reader { first_keys_row, notice_row }
 
-// Has a character for each record: its territory, x if it's set aside, or a dot if it's unplaced.
+// Has a character for each record: the key that would put it there, or a dot if it's unplaced.
 fn map_of(learner: Player) -> Text {
   marks: List<Text> = learner.state.desk.grouping.placements.map(placement => match placement {
-    :territory(letter) => "{letter_name(letter)}"
+    :territory(letter) => "{letter_name(letter).lower_ascii()}"
     :aside => "x"
     :unplaced => "."
   })
@@ -15,13 +16,11 @@ fn map_of(learner: Player) -> Text {
 }
 
 // This is the row on which a refusal is shown.
-fn notice(screen: Str) -> Text { screen.lines()[21].trim() }
-
-const first_map = "AxCxBCxBx"
+fn notice(screen: Str) -> Text { screen.lines()[notice_row].trim() }
 
 fn after_second_walk() -> Player {
   var learner = Player.with_first_map()
-  _ = learner.press(second_walk())
+  _ = learner.press(second_walk)
   learner
 }
 
@@ -29,7 +28,7 @@ test "r places the records that are near one territory, and set-aside ones draw 
   var learner = after_second_walk()
   expect learner.press("r").contains("Unplaced: 7")
   screen = learner.press("tr")
-  expect map_of(learner) == first_map + "...CAC."
+  expect map_of(learner) == first_map + "...cac."
   expect notice(screen) == "Placed 3, and left 4 for you."
   expect screen.contains("Record #10,") and screen.contains("Your count: 3")
 }
@@ -52,33 +51,32 @@ test "a comparison follows an r, and its undoing" {
 }
 
 test "the records that one r places draw in no others, but a second r goes further" {
-  var learner = Player.after_first_walk()
+  var learner = Player.on_first_visit()
   expect notice(learner.press("r")) == "Placed 0, and left 9 for you."
   expect notice(learner.press_on(8, "dr")) == "Placed 2, and left 6 for you."
-  expect map_of(learner) == ".D....D.D"
+  expect map_of(learner) == ".d....d.d"
   expect notice(learner.press("r")) == "Placed 1, and left 5 for you."
-  expect map_of(learner) == ".D.D..D.D"
+  expect map_of(learner) == ".d.d..d.d"
 }
 
 test "a record that's near two territories is left, even if one is nearer" {
-  var learner = Player.after_first_walk()
+  var learner = Player.on_first_visit()
   for (record, key) in [(2, "c"), (3, "d"), (8, "e")] { _ = learner.press_on(record, key) }
   screen = learner.press("r")
-  expect map_of(learner) == "..CD.C..E"
+  expect map_of(learner) == "..cd.c..e"
   expect notice(screen) == "Placed 1, and left 5 for you." and screen.contains("Record #1,")
 }
 
 test "#4 is 40 m from #3, but was heard with it, so r leaves it out of that territory" {
-  var learner = Player.after_first_walk()
+  var learner = Player.on_first_visit()
   expect notice(learner.press_on(2, "cr")) == "Placed 1, and left 7 for you."
-  expect map_of(learner) == "..C..C..."
+  expect map_of(learner) == "..c..c..."
 }
 
 test "in wood 8, #4 and #5 are both near #6, but were heard at once, so r leaves both" {
-  var learner = Player.of(App.new(8))
-  _ = learner.press(right.repeat(10) + " ".repeat(4) + "t")
+  var learner = Player.on_first_visit(wood: 8)
   expect notice(learner.press_on(5, "ar")) == "Placed 1, and left 7 for you."
-  expect map_of(learner) == ".....A..A"
+  expect map_of(learner) == ".....a..a"
 }
 
 test "r cancels a waiting w or v, and the selection stays if nothing is left" {
@@ -89,19 +87,19 @@ test "r cancels a waiting w or v, and the selection stays if nothing is left" {
   expect map_of(learner) == first_map
   expect notice(screen) == "Placed 1, and left 0 for you." and screen.contains("Record #5,")
   _ = learner.press("a")
-  expect map_of(learner) == "AxCxACxBx"
+  expect map_of(learner) == "axcxacxbx"
 }
 
 test "an r with nothing to place cancels a waiting w or v too" {
   var learner = Player.with_first_map()
   _ = learner.press_on(4, each("w", "v") + "ra")
-  expect map_of(learner) == "AxCxACxBx"
+  expect map_of(learner) == "axcxacxbx"
 }
 
 test "after the walks, a capital R places the same records, and in the review it does nothing" {
   var learner = after_second_walk()
   _ = learner.press("\ry".repeat(4) + "R")
-  expect map_of(learner) == first_map + "...CAC."
+  expect map_of(learner) == first_map + "...cac."
   expect notice(learner.press("\r"))
     == "Not yet: 4 records still to put in a territory or set aside."
   screen = learner.press_on(9, "dxxx\ry")
@@ -126,7 +124,7 @@ test "behind a dialog, r does nothing" {
 
 test "what r says lasts as long as a refusal would" {
   set_time_limit(120s)
-  var refused = Player.after_first_walk(), told = Player.after_first_walk()
+  var refused = Player.on_first_visit(), told = Player.on_first_visit()
   (refusal, report) = (notice(refused.press("\r")), notice(told.press("r")))
   for keys in player.all_keys() + ["tt", "?\r", "qn", up + up] {
     if keys is "r" | "R" | "\r" { continue }
@@ -137,8 +135,8 @@ test "what r says lasts as long as a refusal would" {
 
 test "the desk shows r among its keys, and cuts none of them off" {
   var learner = Player.with_first_map()
-  (keys, way_out) = each(("", "t back to the walk"), ("t" + "\ry".repeat(5), "Enter hand in"))
-  expect learner.press(keys).lines()[22..].map(line => line.trim()) == [
+  (keys, way_out) = each(("", "t back to the walk"), ("t" + end_all_mornings, "Enter hand in"))
+  expect learner.press(keys).lines()[first_keys_row..].map(line => line.trim()) == [
     "a-p territory  x set aside  Backspace unplace  w whole territory  r place near",
     "←↑↓→/Tab select  s close pairs  v compare  u undo  {way_out}  q quit",
   ]

@@ -1,10 +1,11 @@
 // Plays the program on a screen that has no terminal behind it.
 import extra/term_ui as ui
-import extra/tui { Frame, Style }
+import extra/tui { Frame }
 import ./app { App, WoodNumber }
 import ./desk { Desk }
 import ./fixtures { desk_of }
-import ./grid { Square }
+import ./screen_reader { ShownMap, title_row }
+import ./season
 import ./survey { Survey }
 import ./view
 
@@ -20,6 +21,25 @@ pub fn all_keys() -> List<Text> {
   printable + [up, down, left, right, "\r", "\t", "\x7f", ctrl_h, delete, "\x1b"]
 }
 
+// The first walk is ten steps east and four stops. In wood 36, it hears these records:
+//   5:10  #1 Wren 1, #2 Migrant 1
+//   5:20  #3 Wren 5, #4 Migrant 1
+//   5:30  #5 Wren 1, #6 Wren 5, #7 Migrant 1
+//   5:40  #8 Wren 1, #9 Migrant 1
+pub const first_walk_keys: List<Text> =
+  List.filled_by(14, index => if index < 10 { right } else { " " })
+
+pub const first_walk: Text = first_walk_keys.join("")
+
+// This has a key for each of those. It puts #1 in A, #5 and #8 in B, and #3 and #6 in C.
+pub const first_map = "axcxbcxbx"
+
+// From a visit after the first walk, this goes on to hear #10 to #16 on the second morning.
+pub const second_walk: Text = "t\ry " + left.repeat(13) + "  " + left.repeat(2) + " "
+
+// From the first morning's walk, this leads to the last desk.
+pub const end_all_mornings: Text = "\ry".repeat(season.mornings)
+
 pub data Player { state: App, session: ui.Session }
 
 pub fn Player.of(take state: App) -> Player { Player { state, session: ui.Session.new((80, 24)) } }
@@ -29,43 +49,38 @@ pub fn Player.frame(edit self) -> Frame {
   @session.render((edit provider) => with ui.View = edit provider { view.show(edit state) })
 }
 
+pub fn Player.shown_map(edit self) -> ShownMap { ShownMap(@frame()) }
+
 // Returns the text on the screen after these keys.
 pub fn Player.press(edit self, keys: Str) -> Text {
   @session.send_keys(keys)
   @frame().text()
 }
 
-// Returns the two characters on a square of the map, each with its style.
-pub fn cells_of(rows: [List<tui.Run>], square: Square) -> List<(Char, Style)> {
-  cells = rows[2 + square.y].flat_map(run => run.text.char_list().map(c => (c, run.style)))
-  copy cells[1 + 2 * square.x..3 + 2 * square.x]
-}
-
-// Walks ten steps east and listens four times, and then ends each morning.
-pub fn Player.after_short_survey(wood: WoodNumber) -> Player {
+// Makes the first walk, and goes to the desk in the middle of that morning.
+pub fn Player.on_first_visit(wood: WoodNumber = 36) -> Player {
   var learner = Player.of(App.new(wood))
-  _ = learner.press(right.repeat(10) + " ".repeat(4) + "\ry".repeat(5))
+  _ = learner.press(first_walk + "t")
   learner
 }
 
-// Visits the desk after four stops in wood 36, which hear #1 to #9.
-pub fn Player.after_first_walk() -> Player {
-  var learner = Player.of(App.new(36))
-  _ = learner.press(right.repeat(10) + " ".repeat(4) + "t")
-  learner
-}
-
-// On that visit, this puts #1 in A, #5 and #8 in B, and #3 and #6 in C.
+// Makes the first map on that visit.
 pub fn Player.with_first_map() -> Player {
-  var learner = Player.after_first_walk()
-  learner.place_all("axcxbcxbx")
+  var learner = Player.on_first_visit()
+  learner.place_all(first_map)
   learner
 }
 
-// From that visit, this goes on to hear #10 to #16 on the second morning.
-pub fn second_walk() -> Text { "t\ry " + left.repeat(13) + "  " + left.repeat(2) + " " }
+// Makes the first walk, ends all five mornings with no visit, and then makes these placements.
+pub fn Player.at_last_desk(placements: Str = "", wood: WoodNumber = 36) -> Player {
+  var learner = Player.of(App.new(wood))
+  _ = learner.press(first_walk + end_all_mornings)
+  learner.place_all(placements)
+  learner
+}
 
-pub fn Player.after_walks(wood: WoodNumber, walks: Survey) -> Player {
+// Starts at the last desk with the records of a survey that was made without any keys.
+pub fn Player.skipping_walks(wood: WoodNumber, walks: Survey) -> Player {
   Player.of(App { number: wood, survey: walks, desk: desk_of(walks.records), phase: :at_last_desk })
 }
 
@@ -96,7 +111,7 @@ pub fn Player.press_on(edit self, record: Size, keys: Str) -> Text {
 
 pub fn Player.turn_to(edit self, title: Str) {
   for _ in 0..12 {
-    if @press(right).lines()[1].contains(title) { return }
+    if @press(right).lines()[title_row].contains(title) { return }
   }
 
   panic("there's no page called {title}")

@@ -1,6 +1,7 @@
 import ./app { App }
 import ./fixtures { full_survey, review_of }
-import ./player { Player, down, left, right, up }
+import ./player { Player, down, end_all_mornings, left, right, up }
+import ./screen_reader { ShownMap }
 
 // The map is true, except that the first wren is split in two by the order of its records.
 fn learner_with_split() -> Player {
@@ -38,7 +39,7 @@ test "a split's page goes through each record behind it, and shows where that wa
     frame = learner.frame()
     expect ui.highlighted_text(frame).contains("#{record + 1} Wren 1")
     perch = marked.songs[record].perch
-    expect frame.text().lines()[2 + perch.y].char_list()[1 + 2 * perch.x] == '◆'
+    expect ShownMap(frame).at(perch)[0].sign == '◆'
     _ = learner.press(down)
   }
 
@@ -47,7 +48,7 @@ test "a split's page goes through each record behind it, and shows where that wa
 
 test "handing in a finished map opens the review, and n and y start another wood" {
   walks = full_survey(3)
-  var learner = Player.after_walks(3, walks)
+  var learner = Player.skipping_walks(3, walks)
   expect learner.press("x".repeat(walks.records.size) + "\ry").contains("You counted 0 territories")
   Random.below.answer_next(41)
   screen = learner.press("ny")
@@ -56,7 +57,7 @@ test "handing in a finished map opens the review, and n and y start another wood
 
 test "the pages wrap around, a list doesn't, and a page opens on its first record" {
   var learner = Player.with_first_map()
-  _ = learner.press("t" + "\ry".repeat(5) + "\ry")
+  _ = learner.press("t" + end_all_mornings + "\ry")
   expect learner.press(left).contains("Migrant 1: left out")
   first = learner.press(right + right)
   expect first.contains("Wren 1: split") and first.contains("#1, morning 1")

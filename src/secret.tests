@@ -3,7 +3,7 @@
 import random { Rng }
 import extra/tui { Run }
 import ./app { App, Dialog, WoodNumber }
-import ./player { Player, down, left, right, up }
+import ./player { Player, down, first_map, first_walk_keys, left, right, up }
 import ./season
 import ./survey
 
@@ -91,10 +91,9 @@ test "nothing marks out a migrant's records, on the walk or at the desk" {
   set_time_limit(120s)
   are_all_migrants = each(false, true)
   var twins = Twins.new(36, if are_all_migrants { 1.0 } else { 0.0 })
-  twins.play(right, times: 10)
-  for _ in 0..4 {
-    twins.play(" ")
-    twins.look_around()
+  for key in first_walk_keys {
+    twins.play(key)
+    if key == " " { twins.look_around() }
   }
 
   twins.try_each_key()
@@ -120,10 +119,9 @@ test "nothing marks out a migrant's records, on the walk or at the desk" {
 test "nothing about a visit or a comparison marks out a migrant's records" {
   set_time_limit(120s)
   var twins = Twins.new(36, each(0.0, 1.0))
-  twins.play(right, times: 10)
-  twins.play(" ", times: 4)
+  for key in first_walk_keys { twins.play(key) }
   twins.play("t")
-  for record, key in "axcxbcxbx".char_list() {
+  for record, key in first_map.char_list() {
     while twins.real.desk().selected != record { twins.play("\t") }
     twins.play("{key}")
   }

@@ -31,7 +31,7 @@ test "the keys move just the records that they should" (seed: u32, length: u8) {
   var rng = random.new(seed)
   walks = random_survey(seed, edit rng)
   records = walks.records
-  var learner = Player.after_walks(seed, walks)
+  var learner = Player.skipping_walks(seed, walks)
 
   // The last of these is the map now, and undoing takes it off.
   var maps: List<List<Placement>> = [List.filled(records.size, Placement.unplaced)]

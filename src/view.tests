@@ -1,4 +1,5 @@
 import ./player { Player }
+import ./screen_reader { title_row }
 
 fn first_screen(number: u32) -> Text {
   var learner = Player.of(App.new(number))
@@ -8,7 +9,7 @@ fn first_screen(number: u32) -> Text {
 test "a wood's number decides its map" {
   expect first_screen(7).contains("wood 7") and first_screen(7).contains("~~")
   expect first_screen(7) == first_screen(7)
-  expect first_screen(7).lines()[1..] != first_screen(8).lines()[1..]
+  expect first_screen(7).lines()[title_row..] != first_screen(8).lines()[title_row..]
 }
 
 test "in a window that's too small, keys do nothing until it grows" {

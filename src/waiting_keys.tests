@@ -1,5 +1,5 @@
 // What each key does to a w or a v that's waiting at the desk.
-import ./player { Player, ctrl_h, delete, down, left, right, up }
+import ./player { Player, ctrl_h, delete, down, end_all_mornings, left, right, up }
 
 const move_prompt = "Move its whole territory"
 
@@ -35,7 +35,7 @@ test "a w goes on waiting through just the keys that neither finish nor cancel i
   set_time_limit(120s)
   var learner = Player.with_first_map()
   is_visit = each(true, false)
-  _ = learner.press_on(4, if is_visit { "w" } else { "t" + "\ry".repeat(5) + "w" })
+  _ = learner.press_on(4, if is_visit { "w" } else { "t" + end_all_mornings + "w" })
   for key in player.all_keys() + ["\x1b[Z", "\x1bOP", "\x01", "\x1bc"] {
     var trial = copy learner
     _ = trial.press(key)

@@ -1,6 +1,7 @@
 import ./fixtures { survey_of_row }
 import ./grid { Square }
-import ./player { Player, cells_of, down, left, right, second_walk, up }
+import ./player { Player, down, left, right, second_walk, up }
+import ./screen_reader { Cell }
 
 fn latest_count(walks: Survey) -> Size {
   walks.records.count(record => record.time == walks.stops.last()?.time)
@@ -23,9 +24,9 @@ test "Space listens, and what was heard goes on the map and in the notebook" {
 
   screen = learner.press("")
   expect screen.contains("2 wrens sang at once") and screen.contains("2  ♪♪ ")
+  shown = learner.shown_map()
   for record in learner.state.survey.records {
-    cells = screen.lines()[2 + record.plotted.y].char_list()
-    expect cells[1 + 2 * record.plotted.x] == '♪' and cells[2 + 2 * record.plotted.x] == '1'
+    expect shown.at(record.plotted).map(cell => cell.sign) == ['♪', '1']
   }
 }
 
@@ -43,21 +44,22 @@ test "the walk shows her map, with each placed record as it is at the desk" {
   // The desk highlights #1 and #2, which were heard at once, so it's looked at with #3 selected
   // too.
   learner.select(2)
-  other_view = learner.frame().runs()
+  other_view = learner.shown_map()
   learner.select(0)
-  desk_view = learner.frame().runs()
+  desk_view = learner.shown_map()
   screen = learner.press("t")
   expect ["A1", "B1", "C1", "x1"].map(mark => screen.count(mark)) == [1, 2, 2, 4]
   expect screen.contains("Count: 3  Unplaced: 0")
 
-  walk = learner.frame().runs()
+  on_walk = learner.shown_map()
   for index, record in learner.state.survey.records {
-    at_desk = cells_of(if index < 2 { other_view } else { desk_view }, record.plotted)
-    for at, (sign, style) in cells_of(walk, record.plotted) {
-      expect (sign, Style { ..style, background: chart.paper }) == at_desk[at]
+    at_desk = (if index < 2 { other_view } else { desk_view }).at(record.plotted)
+    for at, cell in on_walk.at(record.plotted) {
+      expect Cell { ..cell, style: Style { ..cell.style, background: chart.paper } } == at_desk[at]
     }
   }
 
+  walk = learner.frame().runs()
   for letter in 0..3 {
     expect walk.any(row => row.any(run => {
       run.style.color == styles.letter_color(letter)
@@ -68,7 +70,7 @@ test "the walk shows her map, with each placed record as it is at the desk" {
 
 test "the notebook counts the records that came after her visit as unplaced" {
   var learner = Player.with_first_map()
-  screen = learner.press(second_walk())
+  screen = learner.press(second_walk)
   expect screen.contains("Count: 3  Unplaced: 7") and screen.contains("16 records so far")
 }
 
