@@ -235,7 +235,7 @@ test "joining the two ends their comparison, and that map is the one handed in" 
   screen = learner.press("t" + "\ry".repeat(4))
   expect learner.desk().grouping == map and learner.press("t") == screen
   expect learner.press("\ry").contains("You counted 3 territories")
-  :reviewing(marked) = learner.state.phase else panic("the map was handed in")
+  marked = learner.review()
   expect marked.accounts.count(account => account.is_resident) == 5
   expect marked.birds().filter(bird => marked.accounts[bird].verdict() is :found).sorted()
     == [0, 1, 4]

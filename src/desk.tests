@@ -1,17 +1,8 @@
 import ./desk_actions
-import ./fixtures { desk_of }
-import ./season { Time }
+import ./fixtures { desk_of, record_at }
 
 const a = Placement.territory(0)
 const b = Placement.territory(1)
-
-fn record_at(minute: season.Minute, x: grid.Column, y: grid.Row) -> Record {
-  Record {
-    time: Time { morning: 1, minute },
-    heard_from: Square { x: 0, y: 0 },
-    plotted: Square { x, y },
-  }
-}
 
 // Records 0 and 1 were heard at once, and record 3 is on the same square as record 0.
 fn four_records() -> Desk {
@@ -78,32 +69,21 @@ test "records that come later are unplaced, and undoing an earlier move keeps th
   expect desk.notice == :heard_at_once(HeardAtOnce { record: 2, rival: 1 })
 }
 
-// Puts the first records in these places, and leaves the rest unplaced.
-fn desk_with(records: [Record], placements: [Placement]) -> Desk {
-  var desk = desk_of(records)
-  for record, placement in placements {
-    desk.select(record)
-    desk.place(placement)
-  }
-
-  desk
-}
-
 test "a record is near a territory up to exactly 40 m away, in any direction" {
   (dx, dy) = (each(-3..=3), each(-3..=3))
-  var desk = desk_with([record_at(0, 5, 5), record_at(10, 5 + dx, 5 + dy)], [a])
+  var desk = desk_of([record_at(0, 5, 5), record_at(10, 5 + dx, 5 + dy)], [a])
   desk.place_near()
   expect desk.grouping.placements == [a, if dx.abs() + dy.abs() <= 2 { a } else { :unplaced }]
 }
 
 test "a record that's near two territories stays, even if it's on a square of one" {
-  var desk = desk_with([record_at(0, 5, 5), record_at(10, 7, 5), record_at(20, 5, 5)], [a, b])
+  var desk = desk_of([record_at(0, 5, 5), record_at(10, 7, 5), record_at(20, 5, 5)], [a, b])
   desk.place_near()
   expect desk.grouping.placements == [a, b, :unplaced] and desk.notice == :placed_near(0, 1)
 }
 
 test "a near record stays out of a territory that has one heard with it, and others go in" {
-  var desk = desk_with([record_at(0, 5, 5), record_at(0, 6, 5), record_at(10, 4, 5)], [a])
+  var desk = desk_of([record_at(0, 5, 5), record_at(0, 6, 5), record_at(10, 4, 5)], [a])
   desk.place_near()
   expect desk.grouping.placements == [a, :unplaced, a]
   expect desk.notice == :placed_near(1, 1) and desk.selected == 1
@@ -111,7 +91,7 @@ test "a near record stays out of a territory that has one heard with it, and oth
 
 test "near records that were heard at once both stay out of the same territory" {
   records = [record_at(0, 5, 5), record_at(10, 5, 5), record_at(10, 7, 5), record_at(20, 4, 5)]
-  var desk = desk_with(records, [a])
+  var desk = desk_of(records, [a])
   desk.place_near()
   expect desk.grouping.placements == [a, :unplaced, :unplaced, a]
   expect desk.notice == :placed_near(1, 2)
@@ -120,19 +100,19 @@ test "near records that were heard at once both stay out of the same territory" 
 test "a record isn't kept out by one heard with it that goes elsewhere, or nowhere" {
   (x, placement) = each((7, Placement.unplaced), (10, b), (20, Placement.unplaced))
   records = [record_at(0, 5, 5), record_at(0, 9, 5), record_at(10, 4, 5), record_at(10, x, 5)]
-  var desk = desk_with(records, [a, b])
+  var desk = desk_of(records, [a, b])
   desk.place_near()
   expect desk.grouping.placements == [a, b, a, placement]
 }
 
 test "a record that's near two territories stays, even if only one of them could take it" {
-  var desk = desk_with([record_at(0, 5, 5), record_at(10, 7, 5), record_at(10, 6, 5)], [a, b])
+  var desk = desk_of([record_at(0, 5, 5), record_at(10, 7, 5), record_at(10, 6, 5)], [a, b])
   desk.place_near()
   expect desk.grouping.placements == [a, b, :unplaced]
 }
 
 test "undoing takes back all the near records at once, and brings back the selection" {
-  var desk = desk_with([record_at(0, 5, 5), record_at(10, 6, 5), record_at(20, 4, 5)], [a])
+  var desk = desk_of([record_at(0, 5, 5), record_at(10, 6, 5), record_at(20, 4, 5)], [a])
   desk.select(2)
   desk.place_near()
   desk.select(0)

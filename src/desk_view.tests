@@ -1,28 +1,20 @@
 import random
 import ./app { App }
-import ./fixtures { desk_of }
-import ./grid { Square }
+import ./fixtures { desk_of, record_at }
 import ./player { Player, ctrl_h, delete, end_all_mornings, left, right }
 import ./screen_reader { record_row, rivals_row }
-import ./season { Time }
-import ./survey { Record }
 
-fn record_at(morning: season.Morning, x: grid.Column) -> Record {
-  Record {
-    time: Time { morning, minute: 30 },
-    heard_from: Square { x: 5, y: 4 },
-    plotted: Square { x, y: 4 },
-  }
-}
-
-// Records #1 and #2 were heard at once. From west to east they lie in the order #1, #3, #2.
-fn learner_at_desk() -> Player {
-  work = desk_of([record_at(1, 2), record_at(1, 9), record_at(4, 3)])
+fn learner_at(work: Desk) -> Player {
   Player.of(App { ..App.new(1), desk: work, phase: :at_last_desk })
 }
 
+// Records #1 and #2 were heard at once. From west to east they lie in the order #1, #3, #2.
+fn with_three_records() -> Player {
+  learner_at(desk_of([record_at(30, 2, 4), record_at(30, 9, 4), record_at(30, 3, 4, morning: 4)]))
+}
+
 test "the desk describes the selected record, and draws a line to the one heard with it" {
-  var learner = learner_at_desk()
+  var learner = with_three_records()
   screen = learner.press("")
   expect screen.contains("Record #1, morning 1 at 5:30, about 60 m away.")
   expect screen.contains("Heard at once with #2.") and screen.contains("♪1♪4⠤⠤⠤⠤⠤⠤⠤⠤⠤⠤♪1")
@@ -32,14 +24,18 @@ test "the desk describes the selected record, and draws a line to the one heard 
 
 test "s draws a line between each pair that was heard at once within six squares" {
   gap = each(6, 7)
-  work = desk_of([record_at(1, 0), record_at(2, 2), record_at(2, 2 + gap)])
-  var learner = Player.of(App { ..App.new(1), desk: work, phase: :at_last_desk })
+  work = desk_of([
+    record_at(30, 0, 4),
+    record_at(30, 2, 4, morning: 2),
+    record_at(30, 2 + gap, 4, morning: 2),
+  ])
+  var learner = learner_at(work)
   expect learner.press("s").contains("⠤") == (gap == 6)
   expect not learner.press("s").contains("⠤")
 }
 
 test "a letter in either case places a record, and the panel sums up its territory" {
-  var learner = learner_at_desk()
+  var learner = with_three_records()
   screen = learner.press("aA")
   expect screen.contains("A1A4") and screen.contains("Your count: 1")
   expect screen.contains("A       2  1 · · 4 ·") and screen.contains("1 of 3 still to place")
@@ -47,14 +43,14 @@ test "a letter in either case places a record, and the panel sums up its territo
 }
 
 test "a refusal names the two records" {
-  var learner = learner_at_desk()
+  var learner = with_three_records()
   screen = learner.press("aaa")
   expect screen.contains("No: #2 and #1 in A were heard at once")
   expect screen.contains("⠤♪1") and screen.contains("A       2  1")
 }
 
 test "w joins territories, u undoes that, and Backspace unplaces" {
-  var learner = learner_at_desk()
+  var learner = with_three_records()
   expect learner.press("aab" + left + "w").contains("Move its whole territory")
   expect learner.press("p").contains("P1P4")
   expect learner.press("u").contains("A1A4")
@@ -91,7 +87,7 @@ test "Ctrl-H and Delete do just what Backspace does, after any key and at both d
 }
 
 test "Tab and Shift-Tab go through the records in order" {
-  var learner = learner_at_desk()
+  var learner = with_three_records()
   expect learner.press("\t").contains("Record #2")
   expect learner.press("\x1b[Z\x1b[Z").contains("Record #3")
 }
@@ -102,7 +98,7 @@ test "the desk follows the last morning, even if nothing was heard" {
 }
 
 test "an unfinished map isn't handed in, and a record that needs a place is selected" {
-  var learner = learner_at_desk()
+  var learner = with_three_records()
   screen = learner.press("aa" + left + "\r")
   expect screen.contains("Not yet: 1 record still to put") and screen.contains("Record #2")
 }
@@ -130,16 +126,12 @@ const most_stops = 12 * season.mornings
 fn crowded_desk(crowd: Size, stops: Size) -> Desk {
   desk_of(List.filled_by(crowd * stops, index => {
     stop = index / crowd
-    Record {
-      time: Time { morning: 1 + stop / 12, minute: 10 * (stop % 12) },
-      heard_from: Square { x: 5, y: 4 },
-      plotted: Square { x: 12, y: 4 },
-    }
+    record_at(10 * (stop % 12), 12, 4, morning: 1 + stop / 12)
   }))
 }
 
 // Reads each record's number and territory from a line, however it's worded, as in ["1A", "2"].
-fn records_named_in(line: Str) -> List<Text> {
+fn rivals_named_in(line: Str) -> List<Text> {
   line.split('#').list()[1..].map(name => {
     name.char_list().filter(c => c is '0'..='9' | 'A'..='P').map(c => "{c}").join("")
   })
@@ -159,7 +151,7 @@ test "the desk cuts off nothing and names each rival, however many birds sang at
   }
 
   while work.selected != last_stop { work.select_in_order(-1) }
-  var learner = Player.of(App { ..App.new(1), desk: work, phase: :at_last_desk })
+  var learner = learner_at(work)
 
   // One record is unplaced before Enter, so that no question covers the desk.
   for key in ["", "w", "b", "r", "\t", "x", "\x7f", "\r"] {
@@ -180,7 +172,7 @@ test "the desk cuts off nothing and names each rival, however many birds sang at
       expected.push("{index + 1}{letter}")
     }
 
-    expect records_named_in(screen.lines()[rivals_row]) == expected
+    expect rivals_named_in(screen.lines()[rivals_row]) == expected
   }
 }
 

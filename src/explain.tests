@@ -1,12 +1,9 @@
-import random
 import extra/tui
 import ./birds { Bird, Habit }
-import ./fixtures { review_of }
+import ./fixtures { review_of, survey_of }
 import ./grid { Square }
 import ./grouping { Grouping, Placement }
-import ./scenery { Scenery }
 import ./survey { Survey }
-import ./wood { Wood }
 
 const a = Placement.territory(0)
 const b = Placement.territory(1)
@@ -15,14 +12,13 @@ const c = Placement.territory(2)
 // The learner listens at the gate for all of some mornings. Wrens 1 and 2 and a migrant are by the
 // west gate, and Wren 3 is by the east one.
 fn survey_at_gates(mornings: Int) -> Survey {
-  var rng = random.new(1)
   flock: List<Bird> = [
     Bird { habit: :restless, perches: [Square { x: 2, y: 4 }] },
     Bird { habit: :settled, perches: [Square { x: 2, y: 12 }] },
     Bird { habit: :settled, perches: [Square { x: 22, y: 8 }] },
     Bird { habit: :migrant(1), perches: [Square { x: 6, y: 8 }] },
   ]
-  var walks = Survey.of_wood(Wood { scenery: Scenery.invent(edit rng), birds: flock }, rng)
+  var walks = survey_of(flock)
   for _ in 0..mornings {
     while walks.has_time() { walks.listen() }
     walks.next_morning()
@@ -90,10 +86,9 @@ test "the bird that survives a merger is told of it" {
 }
 
 test "a resident that was silent while she was near is told apart from one she never approached" {
-  var rng = random.new(1)
   rare_visitor = List.filled(999, Square { x: 20, y: 8 }) + [Square { x: 2, y: 8 }]
   flock: List<Bird> = [Bird { habit: :settled, perches: rare_visitor }]
-  var walks = Survey.of_wood(Wood { scenery: Scenery.invent(edit rng), birds: flock }, rng)
+  var walks = survey_of(flock)
   walks.listen()
   expect verdict(review_of(walks, (_, _) => :aside), 0).contains("You made 1 stop within earshot")
 }
@@ -101,7 +96,6 @@ test "a resident that was silent while she was near is told apart from one she n
 // Every bird is within earshot of the west gate. The migrants come on the last morning, so their
 // records have numbers of three digits.
 fn crowded_survey() -> Survey {
-  var rng = random.new(1)
   habits: List<Habit> = [
     :restless,
     :settled,
@@ -113,7 +107,7 @@ fn crowded_survey() -> Survey {
     :migrant(5),
   ]
   flock = habits.map(habit => Bird { habit, perches: [Square { x: 3, y: 8 }] })
-  var walks = Survey.of_wood(Wood { scenery: Scenery.invent(edit rng), birds: flock }, rng)
+  var walks = survey_of(flock)
   loop {
     while walks.has_time() { walks.listen() }
     if walks.is_last_morning() { return walks }

@@ -6,14 +6,19 @@ import ./grid { Square }
 import ./grouping { Grouping, Placement }
 import ./review { Review }
 import ./scenery { Scenery }
+import ./season { Minute, Morning, Time }
 import ./survey { Record, Survey }
 import ./wood { Wood }
 
+// Starts a survey of a wood that has just these birds.
+pub fn survey_of(flock: [Bird]) -> Survey {
+  var rng = random.new(1)
+  Survey.of_wood(Wood { scenery: Scenery.invent(edit rng), birds: flock }, rng)
+}
+
 // Starts a survey of birds that each have one perch, in the same row as the west gate.
 pub fn survey_of_row(perch_columns: [grid.Column]) -> Survey {
-  var rng = random.new(1)
-  flock = perch_columns.map(x => Bird { habit: :settled, perches: [Square { x, y: 8 }] })
-  Survey.of_wood(Wood { scenery: Scenery.invent(edit rng), birds: flock }, rng)
+  survey_of(perch_columns.map(x => Bird { habit: :settled, perches: [Square { x, y: 8 }] }))
 }
 
 // Walks to a square and listens there, as far as there's time to.
@@ -50,11 +55,25 @@ pub fn full_survey(seed: u32) -> Survey {
   }
 }
 
-// Opens a desk on which none of these records has been placed.
-pub fn desk_of(records: [Record]) -> Desk {
+// Makes up a record that's plotted at (x, y).
+pub fn record_at(minute: Minute, x: grid.Column, y: grid.Row, morning: Morning = 1) -> Record {
+  Record {
+    time: Time { morning, minute },
+    heard_from: Square { x: 5, y: 4 },
+    plotted: Square { x, y },
+  }
+}
+
+// Opens the last desk, puts the first records in these places, and leaves the rest unplaced.
+pub fn desk_of(records: [Record], placements: [Placement] = []) -> Desk {
   var work = Desk.new()
   work.add_records(records)
   work.open_after_walks()
+  for record, placement in placements {
+    while work.selected != record { work.select_in_order(1) }
+    work.place(placement)
+  }
+
   work
 }
 

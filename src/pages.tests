@@ -266,7 +266,7 @@ test "each record that a page names can be selected, in its list and on its map"
 test "each page shows its words whole, and a row for each record behind it" (seed: u32) {
   set_time_limit(120s)
   marked = each(random_game(seed), review_of_mixed_migrants(seed))
-  var learner = Player.of(App { ..App.new(seed), phase: :reviewing(marked) })
+  var learner = Player.reviewing(marked, wood: seed)
   overview = learner.press("")
   expect words(edit learner).starts_with(explain.summary(marked))
   for bird in marked.birds() {
@@ -403,7 +403,7 @@ test "a wren's number isn't hidden by where she stood" {
 
 // Each territory that's tinted on the page has its number once, and that hides as little as it can.
 fn expect_numbered(marked: Review, bird: Size) {
-  var learner = Player.of(App { ..App.new(1), phase: :reviewing(marked) })
+  var learner = Player.reviewing(marked)
   frame = learner.frame()
   (screen, shown, trail) = (frame.text(), ShownMap(frame), marked.trail(bird))
   tinted = grid.all_squares().filter(square => shown.style_at(square).background != chart.paper)

@@ -105,7 +105,7 @@ test "after the walks, a capital R places the same records, and in the review it
   screen = learner.press_on(9, "dxxx\ry")
   expect screen.contains("You counted 4 territories") and learner.press("r") == screen
 
-  :reviewing(marked) = learner.state.phase else panic("the map was handed in")
+  marked = learner.review()
   expect marked.accounts.count(account => account.is_resident) == 5
   expect marked.accounts[0].verdict() is :split
   expect marked.birds().filter(bird => marked.accounts[bird].verdict() is :found).sorted() == [1, 4]

@@ -4,6 +4,7 @@ import extra/tui { Frame }
 import ./app { App, WoodNumber }
 import ./desk { Desk }
 import ./fixtures { desk_of }
+import ./review { Review }
 import ./screen_reader { ShownMap, title_row }
 import ./season
 import ./survey { Survey }
@@ -82,6 +83,16 @@ pub fn Player.at_last_desk(placements: Str = "", wood: WoodNumber = 36) -> Playe
 // Starts at the last desk with the records of a survey that was made without any keys.
 pub fn Player.skipping_walks(wood: WoodNumber, walks: Survey) -> Player {
   Player.of(App { number: wood, survey: walks, desk: desk_of(walks.records), phase: :at_last_desk })
+}
+
+// Starts in this review, at whichever page and row it's on.
+pub fn Player.reviewing(marked: Review, wood: WoodNumber = 1) -> Player {
+  Player.of(App { ..App.new(wood), phase: :reviewing(marked) })
+}
+
+pub fn Player.review(self) -> Review {
+  :reviewing(marked) = @state.phase else panic("the map was handed in")
+  marked
 }
 
 pub fn Player.desk(self) -> Desk {

@@ -15,15 +15,10 @@ fn learner_with_split() -> Player {
   Player.of(App { number: 3, survey: walks, phase: :reviewing(marked) })
 }
 
-fn review_in(learner: Player) -> Review {
-  :reviewing(marked) = learner.state.phase else panic("the map was handed in")
-  marked
-}
-
 test "the overview has each real territory, and what each bird did to the count" {
   var learner = learner_with_split()
   screen = learner.press("")
-  real = review_in(learner).accounts.count(account => account.is_resident)
+  real = learner.review().accounts.count(account => account.is_resident)
   expect screen.contains("You counted {real + 1} territories, and there were {real}.")
   expect screen.contains("Wren 1    split      +1") and screen.contains("Wren 2    found")
   for index, sign in territory_signs { expect screen.contains(sign) == (index < real) }
@@ -34,7 +29,7 @@ test "a split's page goes through each record behind it, and shows where that wa
   first = learner.press(right)
   expect first.contains("Wren 1: split") and first.contains("①") and not first.contains("②")
 
-  marked = review_in(learner)
+  marked = learner.review()
   for record in marked.trail(0) {
     frame = learner.frame()
     expect ui.highlighted_text(frame).contains("#{record + 1} Wren 1")

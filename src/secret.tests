@@ -83,7 +83,7 @@ fn Twins.try_each_key(self) {
 }
 
 fn migrants_records(learner: Player) -> List<Size> {
-  :reviewing(marked) = learner.state.phase else panic("the map was handed in")
+  marked = learner.review()
   marked.accounts.filter(account => not account.is_resident).flat_map(each => each.records).sorted()
 }
 
