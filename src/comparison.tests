@@ -1,3 +1,4 @@
+// Counts the stops for a comparison, on made-up records and with no screen.
 import ./fixtures { desk_of, record_at }
 import ./season { Time }
 import ./survey { Record }

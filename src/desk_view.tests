@@ -2,7 +2,7 @@ import random
 import ./app { App }
 import ./fixtures { desk_of, record_at }
 import ./player { Player, ctrl_h, delete, end_all_mornings, left, right }
-import ./screen_reader { record_row, rivals_row }
+import ./screen_reader { expect_whole, record_row, rivals_row }
 
 fn learner_at(work: Desk) -> Player {
   Player.of(App { ..App.new(1), desk: work, phase: :at_last_desk })
@@ -186,4 +186,20 @@ test "each of two records on one square says that it hides the other" {
     .contains("Record #3, morning 1 at 5:20, about 60 m away. It hides 1 more.")
   expect learner.press_on(52, "")
     .contains("Record #53, morning 3 at 6:10, about 60 m away. It hides 1 more.")
+}
+
+test "standing still for all of every morning makes a heap of records that can still be sorted" {
+  var learner = Player.of(App.new(77))
+  for morning in 1..=season.mornings {
+    expect_whole(
+      learner.press((if morning % 2 == 1 { right } else { left }).repeat(10) + " ".repeat(11))
+    )
+    _ = learner.press("\r")
+  }
+
+  count = learner.state.survey.records.size
+  expect count > 100 and learner.press("").contains("{count} of {count} still to place")
+  for _ in 0..count / 2 { expect_whole(learner.press("ax")) }
+  _ = learner.press("x".repeat(count))
+  expect learner.press("\ry").contains("The real territories")
 }

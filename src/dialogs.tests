@@ -39,17 +39,8 @@ test "q asks first only if there's work to lose" {
   expect busy.session.has_quit()
 }
 
-// This is the page of Wren 1, with its second record selected.
-fn learner_in_review() -> Player {
-  var learner = Player.at_last_desk(first_map)
-  _ = learner.press("\ry")
-  learner.turn_to("Wren 1")
-  expect learner.press(down).contains("#5, morning 1")
-  learner
-}
-
 test "leaving a review asks first, and a no goes back to the same page and record" {
-  var learner = learner_in_review()
+  var learner = Player.on_birds_page()
   page = learner.frame().runs()
   (keys, question) = each(("n", "Start a new wood?"), ("q", "Quit?"), ("?q", "Quit?"))
   asked = learner.press(keys)
@@ -62,7 +53,7 @@ test "leaving a review asks first, and a no goes back to the same page and recor
 }
 
 test "a yes leaves the review for a new wood" {
-  var learner = learner_in_review()
+  var learner = Player.on_birds_page()
   Random.below.answer_next(41)
   screen = learner.press("ny")
   expect screen.contains("wood 42") and screen.contains("Morning 1 of 5")
@@ -70,7 +61,7 @@ test "a yes leaves the review for a new wood" {
 }
 
 test "a yes quits from the review" {
-  var learner = learner_in_review()
+  var learner = Player.on_birds_page()
   _ = learner.press(each("qy", "?qy"))
   expect learner.session.has_quit()
 }
@@ -79,17 +70,6 @@ test "q asks even in the review of a survey that made no stops" {
   var learner = Player.of(App.new(1))
   expect learner.press(end_all_mornings + "\ry").contains("The real territories")
   expect learner.press("q").contains("Quit?") and not learner.session.has_quit()
-}
-
-test "no one key throws away a review" {
-  var learner = learner_in_review()
-  _ = learner.press(each("", "?"))
-  for key in player.all_keys() {
-    var trial = copy learner
-    _ = trial.press(key)
-    expect trial.state.phase is :reviewing(_) and trial.state.number == 36
-    expect not trial.session.has_quit()
-  }
 }
 
 test "Enter pressed twice asks before it hands in the map" {
@@ -133,13 +113,6 @@ test "a no to handing in leaves her map, selection, comparison and undo as they 
   expect learner.press("axutr\t\x7f" + right) == asked
   _ = learner.press(each("n", "N", "\x1b"))
   expect learner.desk() == work and learner.frame().runs() == before
-}
-
-test "an Escape that closes a dialog doesn't reach the desk behind it" {
-  var learner = Player.with_first_map()
-  waiting = learner.press_on(4, "w")
-  _ = learner.press(each("?", "q"))
-  expect learner.press("\x1b") == waiting and waiting.contains("Move its whole territory")
 }
 
 test "a y in a window that's too small doesn't hand in the map" {

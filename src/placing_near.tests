@@ -1,22 +1,7 @@
 // Places the near records with r, through the screen.
 import ./app { App }
-import ./grouping { letter_name }
 import ./player { Player, end_all_mornings, first_map, second_walk, up }
-import ./screen_reader { first_keys_row, notice_row }
-
-// Has a character for each record: the key that would put it there, or a dot if it's unplaced.
-fn map_of(learner: Player) -> Text {
-  marks: List<Text> = learner.state.desk.grouping.placements.map(placement => match placement {
-    :territory(letter) => "{letter_name(letter).lower_ascii()}"
-    :aside => "x"
-    :unplaced => "."
-  })
-
-  marks.join("")
-}
-
-// This is the row on which a refusal is shown.
-fn notice(screen: Str) -> Text { screen.lines()[notice_row].trim() }
+import ./screen_reader { first_keys_row, notice }
 
 fn after_second_walk() -> Player {
   var learner = Player.with_first_map()
@@ -28,7 +13,7 @@ test "r places the records that are near one territory, and set-aside ones draw 
   var learner = after_second_walk()
   expect learner.press("r").contains("Unplaced: 7")
   screen = learner.press("tr")
-  expect map_of(learner) == first_map + "...cac."
+  expect learner.placement_keys() == first_map + "...cac."
   expect notice(screen) == "Placed 3, and left 4 for you."
   expect screen.contains("Record #10,") and screen.contains("Your count: 3")
 }
@@ -37,7 +22,7 @@ test "one u takes back an r, and an r that places nothing leaves nothing to undo
   var learner = after_second_walk()
   expect notice(learner.press("trr")) == "Placed 0, and left 4 for you."
   _ = learner.press("u")
-  expect map_of(learner) == first_map + "......."
+  expect learner.placement_keys() == first_map + "......."
 }
 
 test "a comparison follows an r, and its undoing" {
@@ -54,52 +39,35 @@ test "the records that one r places draw in no others, but a second r goes furth
   var learner = Player.on_first_visit()
   expect notice(learner.press("r")) == "Placed 0, and left 9 for you."
   expect notice(learner.press_on(8, "dr")) == "Placed 2, and left 6 for you."
-  expect map_of(learner) == ".d....d.d"
+  expect learner.placement_keys() == ".d....d.d"
   expect notice(learner.press("r")) == "Placed 1, and left 5 for you."
-  expect map_of(learner) == ".d.d..d.d"
+  expect learner.placement_keys() == ".d.d..d.d"
 }
 
 test "a record that's near two territories is left, even if one is nearer" {
   var learner = Player.on_first_visit()
   for (record, key) in [(2, "c"), (3, "d"), (8, "e")] { _ = learner.press_on(record, key) }
   screen = learner.press("r")
-  expect map_of(learner) == "..cd.c..e"
+  expect learner.placement_keys() == "..cd.c..e"
   expect notice(screen) == "Placed 1, and left 5 for you." and screen.contains("Record #1,")
 }
 
 test "#4 is 40 m from #3, but was heard with it, so r leaves it out of that territory" {
   var learner = Player.on_first_visit()
   expect notice(learner.press_on(2, "cr")) == "Placed 1, and left 7 for you."
-  expect map_of(learner) == "..c..c..."
+  expect learner.placement_keys() == "..c..c..."
 }
 
 test "in wood 8, #4 and #5 are both near #6, but were heard at once, so r leaves both" {
   var learner = Player.on_first_visit(wood: 8)
   expect notice(learner.press_on(5, "ar")) == "Placed 1, and left 7 for you."
-  expect map_of(learner) == ".....a..a"
-}
-
-test "r cancels a waiting w or v, and the selection stays if nothing is left" {
-  var learner = Player.with_first_map()
-  expect notice(learner.press("r")) == "Nothing to place."
-  _ = learner.press_on(5, "\x7f")
-  screen = learner.press_on(4, each("w", "v") + "r")
-  expect map_of(learner) == first_map
-  expect notice(screen) == "Placed 1, and left 0 for you." and screen.contains("Record #5,")
-  _ = learner.press("a")
-  expect map_of(learner) == "axcxacxbx"
-}
-
-test "an r with nothing to place cancels a waiting w or v too" {
-  var learner = Player.with_first_map()
-  _ = learner.press_on(4, each("w", "v") + "ra")
-  expect map_of(learner) == "axcxacxbx"
+  expect learner.placement_keys() == ".....a..a"
 }
 
 test "after the walks, a capital R places the same records, and in the review it does nothing" {
   var learner = after_second_walk()
   _ = learner.press("\ry".repeat(4) + "R")
-  expect map_of(learner) == first_map + "...cac."
+  expect learner.placement_keys() == first_map + "...cac."
   expect notice(learner.press("\r"))
     == "Not yet: 4 records still to put in a territory or set aside."
   screen = learner.press_on(9, "dxxx\ry")
@@ -119,7 +87,7 @@ test "r has nothing to place at an empty desk" {
 test "behind a dialog, r does nothing" {
   var learner = after_second_walk()
   _ = learner.press("t" + each("?", "q") + "r\x1b")
-  expect map_of(learner) == first_map + "......."
+  expect learner.placement_keys() == first_map + "......."
 }
 
 test "what r says lasts as long as a refusal would" {

@@ -4,6 +4,7 @@ import extra/tui { Frame }
 import ./app { App, WoodNumber }
 import ./desk { Desk }
 import ./fixtures { desk_of }
+import ./grouping { letter_name }
 import ./review { Review }
 import ./screen_reader { ShownMap, title_row }
 import ./season
@@ -80,6 +81,15 @@ pub fn Player.at_last_desk(placements: Str = "", wood: WoodNumber = 36) -> Playe
   learner
 }
 
+// Hands in the first map, and selects the second record on the page of Wren 1.
+pub fn Player.on_birds_page() -> Player {
+  var learner = Player.at_last_desk(first_map)
+  _ = learner.press("\ry")
+  learner.turn_to("Wren 1")
+  expect learner.press(down).contains("#5, morning 1")
+  learner
+}
+
 // Starts at the last desk with the records of a survey that was made without any keys.
 pub fn Player.skipping_walks(wood: WoodNumber, walks: Survey) -> Player {
   Player.of(App { number: wood, survey: walks, desk: desk_of(walks.records), phase: :at_last_desk })
@@ -126,4 +136,15 @@ pub fn Player.turn_to(edit self, title: Str) {
   }
 
   panic("there's no page called {title}")
+}
+
+// Has a character for each record: the key that would put it there, or a dot if it's unplaced.
+pub fn Player.placement_keys(self) -> Text {
+  marks: List<Text> = @state.desk.grouping.placements.map(placement => match placement {
+    :territory(letter) => "{letter_name(letter).lower_ascii()}"
+    :aside => "x"
+    :unplaced => "."
+  })
+
+  marks.join("")
 }

@@ -1,7 +1,8 @@
 import ./app { App }
 import ./fixtures { full_survey, review_of }
 import ./player { Player, down, end_all_mornings, left, right, up }
-import ./screen_reader { ShownMap }
+import ./screen_reader { ShownMap, expect_whole }
+import ./grouping
 
 // The map is true, except that the first wren is split in two by the order of its records.
 fn learner_with_split() -> Player {
@@ -59,4 +60,15 @@ test "the pages wrap around, a list doesn't, and a page opens on its first recor
   expect learner.press(up) == first
   expect learner.press(down.repeat(5)).contains("#8, morning 1")
   expect learner.press(right + left) == first
+}
+
+test "every page of any map's review fits the screen" (seed: u32, letters: List<grouping.Letter>) {
+  set_time_limit(120s)
+  walks = full_survey(seed)
+  marked = review_of(walks, (record, _) => {
+    if letters.is_empty() { :aside } else { :territory(letters[record % letters.size]) }
+  })
+
+  var learner = Player.of(App { number: seed, survey: walks, phase: :reviewing(marked) })
+  for _ in 0..=marked.birds().size { expect_whole(learner.press(right)) }
 }

@@ -47,3 +47,8 @@ pub fn ShownMap.squares_marked(self, mark: Str) -> List<Square> {
     "{first.sign}{second.sign}".starts_with(mark)
   })
 }
+
+pub fn notice(screen: Str) -> Text { screen.lines()[notice_row].trim() }
+
+// An ellipsis means that the layout had to cut something off.
+pub fn expect_whole(screen: Str) { expect not screen.contains("…") }

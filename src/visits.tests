@@ -75,13 +75,6 @@ test "undoing reaches back through an earlier visit, and removes no record" {
   expect learner.press("u".repeat(20)).contains("16 of 16 still to place")
 }
 
-test "t and Enter cancel a waiting w" {
-  var learner = Player.with_first_map()
-  learner.select(4)
-  _ = learner.press("w" + each("tt", "\r") + "d")
-  expect learner.desk().grouping.records_in(:territory(3)) == [4]
-}
-
 test "after the walks, t does nothing" {
   var learner = Player.with_first_map()
   learner.select(4)

@@ -1,8 +1,8 @@
-// Compares territories through the screen.
+// Compares territories by pressing keys, and reads the result and the blue squares off the screen.
 import ./app
 import ./grid { Square }
-import ./player { Player, end_all_mornings, left, right, second_walk, up }
-import ./screen_reader { comparison_row, notice_row }
+import ./player { Player, left, right, second_walk, up }
+import ./screen_reader { comparison_row }
 
 const a_and_b = "A and B over 4 stops: at once 0, only A 1, only B 2, neither 1."
 const b_and_c = "B and C over 4 stops: at once 1, only B 1, only C 1, neither 1."
@@ -44,36 +44,6 @@ test "the v that ends one comparison can start the next" {
   expect learner.press_on(4, "vc").contains(b_and_c)
 }
 
-test "any other key cancels a v, and then acts as usual" {
-  set_time_limit(120s)
-  var learner = Player.with_first_map()
-
-  // The selected record is in a territory, set aside or unplaced.
-  (record, keys) = each((4, ""), (1, ""), (1, "\x7f"))
-  _ = learner.press_on(record, keys)
-  for key in player.all_keys() + ["\x1b[Z", "\x1bOP", "\x01", "\x1bc"] {
-    if key.size == 1 and key.lower_ascii()[0] is 'a'..='p' { continue }
-    var plain = copy learner, after_v = copy learner
-    _ = plain.press(key)
-    _ = after_v.press("v" + key)
-    expect after_v.state.desk == plain.state.desk and after_v.frame().runs() == plain.frame().runs()
-  }
-}
-
-test "no letter from a to p moves a record straight after v, whatever is selected" {
-  set_time_limit(120s)
-  var learner = Player.on_first_visit()
-  learner.place_all("axcxbc")
-  _ = learner.press(each("", "t" + end_all_mornings))
-  map = learner.desk().grouping
-  _ = learner.press_on(each(0..9), each("v", "wv", "vv"))
-  for letter in "abcdefghijklmnopABCDEFGHIJKLMNOP".chars {
-    var trial = copy learner
-    _ = trial.press("{letter}")
-    expect trial.desk().grouping == map
-  }
-}
-
 test "v starts nothing on a record that's in no territory, but still ends a comparison" {
   var learner = comparing_a_with_b()
   expect shows_comparison(learner.press_on(1, each("", "\x7f")))
@@ -81,62 +51,6 @@ test "v starts nothing on a record that's in no territory, but still ends a comp
   screen = learner.press("v")
   expect screen.contains(needs_territory) and not shows_comparison(screen)
   expect not shows_comparison(learner.press("b")) and learner.desk().grouping == map
-}
-
-test "v says why it can't compare, and the letter after it moves nothing" {
-  var learner = Player.on_first_visit()
-  before = learner.press("ab")
-  expect learner.desk().selected == 7
-  expect learner.desk().grouping.records_in(:unplaced) == [1, 2, 3, 5, 6, 7, 8]
-  expect learner.press("v").contains(needs_territory)
-  expect learner.press("a") == before
-
-  _ = learner.press("a")
-  expect learner.desk().grouping.records_in(:territory(0)) == [0, 7]
-  _ = learner.press_on(1, "vx")
-  expect learner.desk().grouping.placements[1] is :aside
-  _ = learner.press_on(1, "vb")
-  expect learner.desk().grouping.placements[1] is :aside
-}
-
-test "v cancels a waiting w" {
-  var learner = Player.with_first_map()
-  expect learner.press_on(4, "wva").contains("B and A over 4 stops: at once 0, only B 2, only A 1,")
-  _ = learner.press("wv\x1b")
-  _ = learner.press("d")
-  expect learner.desk().grouping.records_in(:territory(3)) == [4]
-}
-
-test "Escape cancels a waiting w, and ends no comparison" {
-  var learner = Player.with_first_map()
-  before = learner.press_on(4, "vc")
-  expect before.contains(b_and_c) and learner.press("w").contains("Move its whole territory")
-  expect learner.press("\x1b") == before
-  _ = learner.press("a")
-  expect learner.desk().grouping.records_in(:territory(0)) == [0, 4]
-  expect learner.desk().grouping.records_in(:territory(1)) == [7]
-}
-
-test "whichever key left the desk waiting, Escape takes down its prompt and changes nothing else" {
-  set_time_limit(120s)
-  var learner = Player.with_first_map()
-  _ = learner.press_on(0, "vb" + each("", "t" + end_all_mornings))
-  selected = each(1, 4)
-  learner.select(selected)
-  for key in player.all_keys() {
-    var trial = copy learner
-    _ = trial.press(key)
-    if trial.state.desk.waiting is none { continue }
-    work = trial.desk()
-    expect trial.press("\x1b").lines()[notice_row].contains("All placed")
-    now = trial.desk()
-    expect now.grouping == work.grouping and now.selected == work.selected
-    expect now.compared == work.compared
-
-    // The next letter places just the selected record.
-    _ = trial.press("d")
-    expect trial.desk().grouping.records_in(:territory(3)) == [selected]
-  }
 }
 
 test "a comparison stays up on the next morning, and leaves out stops that she hasn't sorted" {

@@ -1,9 +1,10 @@
-// Plays whole games through the screen.
+// Whatever keys she presses, nothing is cut off, no rule of the desk breaks and no work is lost.
 import ./app { App }
 import ./desk { Desk }
-import ./fixtures { full_survey, review_of }
+import ./fixtures { full_survey }
 import ./grouping { Placement }
 import ./player { Player, down, end_all_mornings, first_walk, left, right, up }
+import ./screen_reader { expect_whole }
 import ./season
 
 const keys = [
@@ -31,9 +32,6 @@ const keys = [
   "?",
   "n",
 ]
-
-// An ellipsis means that the layout had to cut something off.
-fn expect_whole(screen: Str) { expect not screen.contains("…") }
 
 fn expect_rivals_apart(work: Desk) {
   var taken = Set<(season.Time, Placement)>()
@@ -104,29 +102,13 @@ test "no key throws away a map that's begun during the walks" {
   }
 }
 
-test "every page of any map's review fits the screen" (seed: u32, letters: List<grouping.Letter>) {
-  set_time_limit(120s)
-  walks = full_survey(seed)
-  marked = review_of(walks, (record, _) => {
-    if letters.is_empty() { :aside } else { :territory(letters[record % letters.size]) }
-  })
-
-  var learner = Player.of(App { number: seed, survey: walks, phase: :reviewing(marked) })
-  for _ in 0..=marked.birds().size { expect_whole(learner.press(right)) }
-}
-
-test "standing still for all of every morning makes a heap of records that can still be sorted" {
-  var learner = Player.of(App.new(77))
-  for morning in 1..=season.mornings {
-    expect_whole(
-      learner.press((if morning % 2 == 1 { right } else { left }).repeat(10) + " ".repeat(11))
-    )
-    _ = learner.press("\r")
+test "no one key throws away a review" {
+  var learner = Player.on_birds_page()
+  _ = learner.press(each("", "?"))
+  for key in player.all_keys() {
+    var trial = copy learner
+    _ = trial.press(key)
+    expect trial.state.phase is :reviewing(_) and trial.state.number == 36
+    expect not trial.session.has_quit()
   }
-
-  count = learner.state.survey.records.size
-  expect count > 100 and learner.press("").contains("{count} of {count} still to place")
-  for _ in 0..count / 2 { expect_whole(learner.press("ax")) }
-  _ = learner.press("x".repeat(count))
-  expect learner.press("\ry").contains("The real territories")
 }
