@@ -1,8 +1,8 @@
 import ./app { App }
 import ./fixtures { full_survey, review_of }
+import ./grouping
 import ./player { Player, down, end_all_mornings, left, right, up }
 import ./screen_reader { ShownMap, expect_whole }
-import ./grouping
 
 // The map is true, except that the first wren is split in two by the order of its records.
 fn learner_with_split() -> Player {
