@@ -1,26 +1,49 @@
 # How Many Wrens
 
-A bird survey trainer for the terminal. You walk an invented wood on five spring mornings, and stop
-to listen while songs are plotted at rough positions. You sort those records into territories at your
-desk, which you can visit between stops, so that later walks can settle your doubts. One restless
-wren is easily counted three times, and a migrant sings for a morning and is gone. When you hand in
-your map you see the real territories, and the records behind each split and merger.
+How Many Wrens trains you to count breeding birds from their songs, in a terminal. It's easy to count
+one restless wren three times, or to count a migrant that sings for a morning and is gone.
+
+You walk an invented wood on five spring mornings, and stop to listen. Each song that you hear is
+plotted at a rough position, as a *record*. At your desk you sort the records into territories, one for
+each bird that lives there, and set aside the rest. Songs that were heard at once must be different
+birds. You can visit the desk between stops, so that later walks can settle your doubts. When you hand
+in your map, a review shows the real territories, and the records behind each mistake.
 
 ## Running it
-It needs a terminal of at least 80 by 24 that shows Unicode, and looks best with 256 colors.
+The program needs a terminal of at least 80 by 24 that shows Unicode, and looks best with 256 colors.
 
     stet build
     tmp/main              # a random wood
     tmp/main --wood 12    # the same number always gives the same wood
 
+## A first game
+1. Run `tmp/main --wood 36`, and press Enter to close the instructions.
+2. Press Right ten times to walk east, and Space four times to listen. The notebook says "9 records so
+   far", and each is a `♪1` on the map.
+3. Press t to go to the desk. Record #1 is selected, and the desk says "Heard at once with #2."
+4. Type `abbccxxxx`. Each key places the selected record, and then the nearest unplaced one is
+   selected. So #1 goes in territory A, #5 and #8 in B, and #3 and #6 in C. The desk says "All placed,
+   with 4 set aside."
+5. Press t to go back to the walk. Press Enter and y to end the morning, and do that for the other four
+   too. The desk opens again.
+6. Press Enter and y to hand in your map. The review says "You counted 3 territories, and there were 5.
+   That's 2 too few." Three wrens were never heard, and one was counted twice.
+7. Press Right for that bird's page, "Wren 1: split". It lists #1, #5 and #8, and says:
+
+       Split: the restless Wren 1 is one bird, but you counted it twice, as A and B.
+       They never sang at once.
+
+To do better, cover the whole wood on each morning. A resident sings in one patch on several of them.
+
+## The keys
 | When | Key | What it does |
 |-|-|-|
 | Walking | Arrows | Walk 20 m, which takes a minute of the morning's two hours |
 | | Space | Listen for ten minutes, to songs up to 140 m away |
 | | t | Go to the desk, which takes no time |
 | | Enter | End the morning |
-| Sorting | Arrows, Tab, Shift-Tab | Select a record. Lines join it to those heard at once with it |
-| | a to p | Put it in that territory |
+| At the desk | Arrows, Tab, Shift-Tab | Select a record. Lines join it to those heard at once with it |
+| | a to p | Put it in that territory. There are more letters than a wood has birds |
 | | x | Set it aside |
 | | Backspace, Ctrl-H, Delete | Unplace it |
 | | w, then one of those | Do the same to its whole territory |
@@ -76,123 +99,100 @@ The comparison stays up on the walk, where the blue `░░` squares have both i
 place the new records, and read it again. It ends with v, or when either territory is emptied.
 
 ## What's proved
-**The walks**
-- No bird has two records on one turn, and a migrant has records from one morning only.
-- Each stop is a turn of its own. It adds one record for each song of that turn within 140 m, and no
-  others. Nothing else in a survey adds a record, and nothing drops or changes one.
-- Each record is plotted within 45 m of the perch that it was sung from.
-- A stop's records are numbered by where they're plotted, from north to south and then west to east.
+The compiler proves these rules for every wood and every map.
 
-This stops at the birds. That they sing at all, how often, and that their songs are plotted only
-roughly, are only tested.
+**The walks**
+- Each stop is a turn of its own, and adds one record for each song of that turn within 140 m. Nothing
+  else adds a record, and nothing drops or changes one.
+- No bird has two records on one turn, and a migrant has records from one morning only.
+- Each record is plotted within 45 m of the perch that it was sung from. A stop's records are numbered
+  by where they're plotted, from north to south and then from west to east.
 
 **The desk**
-- The desk and the review have the records of your own survey, whatever keys you press.
-- Two records from one stop are never in one territory, even after an undo. A move is refused only
-  if it would join two such records. Then nothing moves, and the desk picks out such a pair. So the
-  true map is always allowed.
-- Records start out unplaced, and none is ever dropped. The desk moves them only when you place them
-  by hand, place the near ones, or undo.
+- The desk and the review have your own survey's records. They start out unplaced, and move only when
+  you place them, place the near ones, or undo.
+- Two records from one stop are never in one territory. A move is refused only if it would join two
+  such records, and then nothing moves and the desk picks out such a pair. So the true map is allowed.
 - A move by hand changes just the selected record, or just its territory. Undoing brings back the map
   before the last change, with any later records unplaced.
-- Placing the near records follows the rules in "Placing the obvious records" exactly. It never moves
-  one that's in a territory or set aside, never sets one aside, and never changes your count. If it
-  places any, one undo gives back exactly the map that you had. If not, it adds nothing to undo.
-- No key at the desk changes your time, your place, your records or the songs to come, and no key on
-  a walk moves a record.
-- A map can be handed in only at the desk that opens on the fifth morning and leads back to no walk.
-  There it can be handed in exactly when each record is in one territory or has been set aside, and
-  that's the map that's reviewed.
-- A map is handed in only by a y, pressed while "Hand in your map?" is being asked.
-
-This stops at the keys. These are only tested:
-- Which move a key makes, which record it selects, and what the desk says, such as r's numbers.
-- That a letter from a to p straight after v never moves a record, and that Escape cancels a w.
-- That Enter asks "Hand in your map?", that a yes hands it in, and that a no leaves your work as it was.
-- That the last desk opens only when you end the morning.
-- That no key but Ctrl-C throws away a survey or a review without asking.
-- That "End the morning?" is asked only on a walk, and "Start a new wood?" only in the review. The
-  proofs of what no key changes, and of where a map can be handed in, rely on that.
-
-**Comparing**
-- Each of the four numbers counts exactly the stops that "Reading a comparison" says it does. The
-  squares to listen on are exactly those that have both territories in earshot.
-- Over your survey's stops, "at once" is 0 exactly when the desk would let you join the two.
-- A comparison is of two different territories that are in use. Unless you end it or start another,
-  the desk keeps it just until one of them is emptied, and undoing never brings it back. Starting one
-  moves no record.
-
-This stops at the numbers. Which territories your keys compare, and putting the numbers and the blue
-squares on the screen, are only tested.
+- Placing the near records follows the rules above exactly, and never changes your count. One undo takes
+  it back, and if it placed nothing it adds nothing to undo.
+- A comparison's four numbers and its blue squares are as described above, and "at once" is 0 exactly
+  when the desk would let you join the two. Starting one moves no record. Unless you end it, it lasts
+  just until one of its two territories is emptied, and undoing never brings it back.
+- No key at the desk changes your time, your place, your records or the songs to come, and no key on a
+  walk moves a record.
+- A map is handed in only at the last desk, which opens on the fifth morning and leads back to no walk,
+  and only by a y to "Hand in your map?". It's accepted exactly when each record is in a territory or
+  set aside, and that's the map that's reviewed.
 
 **The review**
 - Each record goes to the bird that sang it. A territory stands for the bird heard in it on the most
   mornings, then the most often, and then for the one that the wood lists first.
-- Each kind of verdict is given in exactly its own case, as src/verdict_proofs.stet sets out. A bird
-  is called split only if it has records in two territories, and merged only if it shares one. If
-  each bird on your map has one territory to itself, then each resident on it is called found.
-- If one bird's records are in two territories, or two birds' are in one, then at least one of those
-  birds is marked as a mistake. Each bird that's marked has a page. What each bird adds to your
-  count or takes from it, such as +1 for a bird counted twice, adds up to your count's error.
-- If two of a split bird's territories hold records that were heard at once, the review finds the
-  lowest-numbered such pair, and otherwise it finds none.
-- If a merged bird was heard at once with one that you took it for, the review finds such a pair of
-  records as the *clue*, and otherwise it finds none.
-- The review finds each of a migrant's *decoys*, lowest first, and no others. Those are the records in
-  its territories that are from another morning than its own.
-- A page's list has the bird's own records, those that they were taken for, the decoys in its
-  territories, and both records of its clue and of every pair that kept its territories apart. It has
-  each once, and no others.
+- Each kind of verdict is given in exactly its own case, which src/verdict_proofs.stet sets out. If one
+  bird is in two territories, or two are in one, at least one of them is marked as a mistake and has a
+  page. The mistakes add up to your count's error. On a true map, each resident on it is called found.
+- The review finds what misled you, or could have warned you, exactly when there is such a thing: the
+  first pair of songs heard at once that kept a split bird's territories apart, a pair that told two
+  merged birds apart, and each song from another morning in a migrant's territory.
+- A page's list has the bird's own records, those that they were taken for, and the songs above, with
+  every pair that kept its territories apart. It has each once, and no others.
+- Drawing a screen or handling a key asks the survey who sang only if your game is then in the review.
 
-This stops at what the review finds. Putting that into words and on the screen is only tested.
-
-**Crashes**
-
-Placing, undoing, working out the review of your map and making a page's list can't crash. That the
-rest doesn't crash, including drawing the screen after any of those, is only tested.
+Placing, undoing, working out the review and making a page's list are also proved never to crash.
 
 ## What's only tested
-- Every sentence of the review's summary and verdicts. After random walks and on random maps, each is
-  compared with a slow model that knows just the wood, the stops, the songs and the map. "They never
-  sang at once" and "The count is unharmed" are also checked against the moves that the desk refuses.
-  The advice that a territory needs several mornings is checked against the mornings that yours had.
-- That the arrows reach each page and each record in its list, that the words fit at 80 by 24, that
-  the page's map has those records, and that each record that a page names can be selected.
-- That the map marks where you stood and where the bird sang, as the line below it says.
-- That each real territory on a page shows its number, whichever record is selected.
-- The desk's keys, against a plain list of placements, and the other screens and keys.
-- Whole seasons of walks and visits, against a slow model of the map, what r says, the comparison's
-  words and its blue squares, and against a player who never goes to the desk.
-- That each letter does the same in either case, on each screen and in each dialog of one game.
-- That the desk names each song heard with the selected one, even if all of a wood's birds sang.
-- That the woods have the right numbers of birds, list the residents first and make a fair lesson.
-- That a near song is plotted more exactly, and that records share a square only for lack of room.
+The proofs are about what the program works out. What it shows and says is only tested, and so are the
+other things in this list.
 
-## How the secret of who sang is kept
-- **The build** limits which code can learn it. Only the review may ask the survey for it, only the
-  app may open a review, and only the survey may invent a wood or make its birds sing. That the review
-  asks with a finished map of those same records is checked at run time.
-- **A proof** shows that whenever drawing a screen or handling a key asks the survey who sang, your
-  game is then in the review. So no screen or dialog can peek by handing in a copy of the game. It
-  says nothing of other ways to find out, such as a new method of Survey or listening in a copy.
-- **A test**, src/secret.tests, covers those too. It plays two games side by side with the same keys,
-  scenery, stops and records, but different birds, songs to come and wood numbers. Until the map is
-  handed in, each cell must have the same character, colors and style in both, apart from the wood's
-  number. It compares them after each key of drawn walks, visits, comparisons and sortings, and with
-  each record selected. At drawn moments it also tries each dialog, a small window and each key that
-  could come next.
+- **The wood.** Tests check that birds sing at all, and how often, that a wood has the right birds, lists
+  its residents first and makes a fair lesson, and how roughly songs are plotted.
+- **The keys.** Tests check which move or comparison a key makes, what it selects, and that its case
+  doesn't matter. That includes what cancels a w or a v, and that a letter after v moves nothing.
+- **The questions.** Tests check that Enter asks before handing in, that a yes does so and a no loses
+  nothing, that the last desk opens only when you end the morning, and that only Ctrl-C throws work away
+  without asking. They also check that "End the morning?" is asked only on a walk, and "Start a new
+  wood?" only in the review. The proofs of what no key changes, and of where a map is handed in, rely on
+  that.
+- **The screens.** Tests check the desk's words, a comparison and its blue squares over whole seasons,
+  and each sentence of the review, against slow models. They also check that the review agrees with the
+  desk, that each page fits, marks its records and numbers its territories, and that each record that a
+  page names can be selected.
+- **Crashes.** That the rest of the program doesn't crash, including all drawing, is only tested.
+- **The secret of who sang.** The build lets only the review ask for it, only the app open a review, and
+  only the survey invent a wood or make it sing. That the review asks with a finished map is checked at
+  run time. But it isn't proved that no screen gives a hint in another way, such as by listening in a
+  copy of the game. For that, a test plays two games with the same records but different birds, and
+  compares every cell until the map is handed in. It would miss a hint that needed a rare game, the
+  mouse, a key such as F1 or a window over 80 by 24, and one in the records themselves. Nothing checks
+  how long a key takes, or what src/main.stet might add to a screen.
 
-So it isn't proved that the screens keep the secret. A hint that's found in one of those other ways
-would be missed if it needed a rare game, the mouse, a key such as F1 or a window over 80 by 24. Nothing
-checks how long a key takes, or what src/main.stet might add to a screen. The test takes the records
-as given, and the only hint in them that a proof rules out is in their numbers.
+To check it all, run `stet prove --thorough` and `stet test --thorough --scripts`.
 
 ## Where things are
-| In src/ | What it has |
+NOTES.md has the rules that must always hold, and the smaller ones that aren't given here.
+
+| Code in src/ | What it has |
 |-|-|
 | grid, season, scenery, birds, wood | The invented world |
 | survey | The walks and their records |
 | grouping, nearness, desk, comparison | Sorting records into territories, and comparing two of them |
-| accounts, verdict_proofs, review, explain | Comparing the map with the truth |
+| desk_actions | What each key does at the desk, and to a waiting w or v |
+| accounts, verdict_proofs | Each bird's verdict |
+| review, page_turning, trail, barriers, decoys, merger_clue | The review's pages, and the records behind each |
+| explain, wording | The words for the review, and for records and comparisons |
 | app, main | The state of the program, and starting it |
-| view, walk_view, desk_view, review_view, dialogs, layout, chart | The screens |
+| view, walk_view, desk_view, review_view, dialogs | The screens |
+| layout, keys, styles, map_marks, chart | What the screens share |
+
+The tests are the .tests files in src/. One that's named after a file above tests that file, and these
+are the others. The script test/run.py plays the longest kind of game in the built program.
+
+| Tests in src/ | What they have |
+|-|-|
+| visits, waiting_keys, placing_near, comparison_on_screen | The desk's features, played by pressing keys |
+| page_captions, territory_numbers | The map on a bird's page |
+| placing_model, season_model, sentences | The slow models of placing, of a whole season and of the review's words |
+| any_keys, capitals, secret | What holds whatever you press |
+| balance, first_game | That the woods make a fair lesson, and the game above |
+| fixtures, player, screen_reader, page_reader | Helpers that make up games, press keys and read the screen |
